@@ -1,0 +1,12 @@
+<!doctype html>
+<html lang="en">
+<head>
+  <meta charset="utf-8">
+  <meta name="viewport" content="width=device-width, initial-scale=1">
+  <title>By the Time It Arrives</title>
+  <meta name="description" content="Walk a dull fact past a village of mishearers, and have it arrive as a wild headline.">
+  %SCRIPTS%
+  %STYLES%
+</head>
+<body></body>
+</html>
