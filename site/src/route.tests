@@ -1,0 +1,38 @@
+import ./village { from_plan }
+
+const plan = """
+  W-1-+
+  | | |
+  +-2 X
+  | | |
+  +-+-+
+  """
+
+const hamlet = from_plan(plan, [:baker, :widow])
+
+test "a route lists the doorsteps that it passes, in its own order" {
+  expect from_directions(hamlet, "essen").tellers() == [:baker, :widow]
+  expect from_directions(hamlet, "senes").tellers() == [:widow, :baker]
+  expect from_directions(hamlet, "sseen").tellers().is_empty()
+}
+
+test "a route keeps to the lanes, can't cross itself, and ends at the last door" {
+  expect from_directions(hamlet, "n") fails Refusal.no_lane
+  expect from_directions(hamlet, "see") fails Refusal.no_lane
+  expect from_directions(hamlet, "eswn") fails Refusal.crosses_itself
+  expect from_directions(hamlet, "eess") fails Refusal.already_arrived
+  expect from_directions(hamlet, "ees").has_arrived()
+  expect not from_directions(hamlet, "ee").has_arrived()
+}
+
+test "the open steps leave out closed lanes and the route itself" {
+  steps = from_directions(hamlet, "es").open_steps()
+  expect steps == [Spot { column: 1, row: 2 }, Spot { column: 0, row: 1 }]
+}
+
+test "stepping back stops at the well" {
+  var route = from_directions(hamlet, "e")
+  route.step_back()
+  route.step_back()
+  expect route.spots == [Spot { column: 0, row: 0 }]
+}
