@@ -1,0 +1,78 @@
+// What a route does to a fact, and when that wins.
+import ./route { Route }
+import ./story { Story }
+import ./village { Spot, Village }
+import ./villagers { Villager }
+
+// The brief's rule: each doorstep on the way applies its change exactly once, in route order.
+spec fn story_after(fact: Story, village: Village, spots: [Spot]) -> Story {
+  last = spots.last() else return fact
+  heard = story_after(fact, village, spots[..spots.size - 1])
+  if village.doorsteps.get(last) is some(villager) { villager.retell(heard) } else { heard }
+}
+
+// The story as it stands at the route's tip.
+pub fn rumor(fact: Story, route: Route) -> Story {
+  claim result == story_after(fact, route.village, route.spots)
+
+  var story = fact
+  for at, spot in route.spots {
+    invariant story == story_after(fact, route.village, route.spots[..at])
+
+    if route.village.doorsteps.get(spot) is some(villager) { story = villager.retell(story) }
+  }
+
+  story
+}
+
+pub data Retelling { teller: Villager, heard: Story, told: Story }
+
+// What's said at each doorstep, for the comic strip.
+pub fn journey(fact: Story, route: Route) -> List<Retelling> {
+  claim result.map(it => it.teller)
+    == route.spots.filter_map(spot => route.village.doorsteps.get(spot))
+  claim every i in 0..result.size {
+    result[i].heard == (if i == 0 { fact } else { result[i - 1].told })
+      and result[i].told == result[i].teller.retell(result[i].heard)
+  }
+
+  var retellings = List<Retelling>()
+  for teller in route.tellers() {
+    heard = retellings.last()?.told else fact
+    retellings.push(Retelling { teller, heard, told: teller.retell(heard) })
+  }
+
+  retellings
+}
+
+pub type Puzzle {
+  pub readonly fact: Story,
+  pub readonly headline: Story,
+  pub readonly solution: Route,
+}
+  // Every headline comes from a real route through its village.
+  claim @solution.has_arrived()
+  claim @headline == story_after(@fact, @solution.village, @solution.spots)
+
+pub fn Puzzle.new(fact: Story, solution: Route) -> Puzzle {
+  require solution.has_arrived()
+
+  Puzzle { fact, headline: rumor(fact, solution), solution }
+}
+
+pub fn Puzzle.village(self) -> read Village { @solution.village }
+
+pub type Outcome = on_its_way | misprint | scoop
+
+pub fn Puzzle.outcome(self, route: Route) -> Outcome {
+  // Any route that brings the headline to the last door wins, and no other does.
+  claim (result == :scoop)
+    == (route.spots.last() == route.village.last_door
+      and story_after(@fact, route.village, route.spots) == @headline)
+
+  if not route.has_arrived() { return :on_its_way }
+  if rumor(@fact, route) == @headline { :scoop } else { :misprint }
+}
+
+// Nobody is ever handed a puzzle that can't be won.
+pub proof fn can_be_won(puzzle: Puzzle) { claim puzzle.outcome(puzzle.solution) == :scoop }
