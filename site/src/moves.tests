@@ -1,0 +1,31 @@
+import ./puzzle { hamlet }
+import ./route { from_directions }
+
+fn tapped(directions: Str, column: Int, row: Int) -> Route {
+  var route = from_directions(hamlet, directions)
+  tap(edit route, Spot { column, row })
+  route
+}
+
+test "a tap goes round the doorsteps that weren't chosen" {
+  expect tapped("", 2, 2) == from_directions(hamlet, "ssee")
+  expect tapped("", 1, 1) == from_directions(hamlet, "se")
+  expect tapped("", 2, 0) fails NoClearWay {}
+}
+
+test "a tap can't reach across the route" {
+  expect tapped("es", 0, 1) == from_directions(hamlet, "esw")
+  expect tapped("essw", 2, 1) fails NoClearWay {}
+}
+
+test "a tap on the route cuts it back, even once it has arrived" {
+  expect tapped("ssee", 0, 1) == from_directions(hamlet, "s")
+  expect tapped("ssee", 2, 1) fails Refusal.already_arrived
+}
+
+test "sliding rubs out the last lane, but no other part of the route" {
+  var route = from_directions(hamlet, "esw")
+  expect slide(edit route, Spot { column: 0, row: 0 }) fails Refusal.crosses_itself
+  slide(edit route, Spot { column: 1, row: 1 })
+  expect route == from_directions(hamlet, "es")
+}
