@@ -1,0 +1,95 @@
+// The village from above, with the route on it.
+import ./art/buildings { GazetteOffice, House, Newspaper, Scenery, Well }
+import ./art/portraits { Bust }
+import ./chart { Chart }
+import ./route { Route }
+import ./village { Spot, Village }
+
+pub view VillageMap(route: Route, chart: Chart, on.tap: Spot) {
+  live spots = route.village.spots()
+  live open_steps = route.open_steps()
+
+  <div class="map" role="group" aria-label="The village">
+    <svg class="ink" viewBox="0 0 {chart.width()} {chart.height()}" aria-hidden="true">
+      <Lanes village={route.village} chart={chart}/>
+      for spot in @spots key (spot.column, spot.row) {
+        <g transform="translate({chart.point(spot).pair()})">
+          <Plot route={route} spot={spot} on.knock={on.tap(spot)}/>
+        </g>
+      }
+      <path class="route-edge" d={chart.path(route.spots)}/>
+      <path class="route" d={chart.path(route.spots)}/>
+      <path class="route-flow" d={chart.path(route.spots)}/>
+      for spot in @spots key (spot.column, spot.row) {
+        <g transform="translate({chart.point(spot).pair()})">
+          <Corner route={route} spot={spot} is_open={@open_steps.has(spot)}/>
+        </g>
+      }
+    </svg>
+    for spot in @spots key (spot.column, spot.row) {
+      point = chart.point(spot)
+      <button
+        class="spot plain"
+        aria-label={spot_name(route.village, spot)}
+        aria-pressed={route.spots.has(spot)}
+        tabindex={if @open_steps.has(spot) { 0 } else { -1 }}
+        style.left="{100.0 * point.x / chart.width()}%"
+        style.top="{100.0 * point.y / chart.height()}%"
+        on.click={on.tap(spot)}
+      ></button>
+    }
+  </div>
+}
+
+pub fn spot_name(village: Village, spot: Spot) -> Text {
+  if spot == village.well { return "the well" }
+  if spot == village.last_door { return "the Gazette" }
+  if village.doorsteps.get(spot) is some(villager) { return "the {villager.title}" }
+  "corner {Char(u8(spot.column) + 'A')}{spot.row + 1}"
+}
+
+view Lanes(village: Village, chart: Chart) {
+  live outline = village.lanes.map(lane => chart.path([lane.from, lane.to])).join(" ")
+
+  <path class="lane-edge" d={@outline}/>
+  <path class="lane" d={@outline}/>
+}
+
+// The land beside a corner.
+view Plot(route: Route, spot: Spot, on.knock) {
+  if route.village.doorsteps.get(spot) is some(villager) {
+    <g class="house" class.lit={route.spots.has(spot)} on.click={on.knock()}>
+      <House villager={villager}/>
+    </g>
+  } else if spot == route.village.last_door {
+    <g class="house" class.lit={route.has_arrived()} on.click={on.knock()}><GazetteOffice/></g>
+  } else {
+    <Scenery kind={3 * spot.column + 5 * spot.row + route.village.lanes.size}/>
+  }
+}
+
+view Corner(route: Route, spot: Spot, is_open: Bool) {
+  village = route.village
+  resident = village.doorsteps.get(spot)
+  is_plain = resident is none and spot != village.well and spot != village.last_door
+  radius = if is_plain { 17 } else { 38 }
+
+  if is_open { <circle class="open" r={radius}/> }
+  if spot == route.tip() { <circle class="tip" r={radius + 4}/> }
+  if resident is some(villager) {
+    turn = route.tellers().find(villager)
+    <g class="teller" class.told={turn is not none}>
+      <g transform="scale(.58)"><Bust villager={villager}/></g>
+    </g>
+    if turn is some(index) {
+      <circle class="dot" cx="-24" cy="22" r="12"/>
+      <text class="turn" x="-24" y="27.5">"{index + 1}"</text>
+    }
+  } else if not is_plain {
+    <g transform="scale(.58)">
+      if spot == village.well { <Well/> } else { <Newspaper/> }
+    </g>
+  } else if spot == route.tip() {
+    <circle class="dot" r="12"/>
+  }
+}
