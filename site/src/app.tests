@@ -26,3 +26,13 @@ test "a house that the line has fenced off can't be reached" {
   expect tab.is_visible("Your own line or someone's door is in the way.")
   expect rumor(tab) == "One vicar carried two geese at the market"
 }
+
+test "the picture shows who did it to whom, and how many of each" {
+  tab = open_tab("/")
+  expect tab.count(css(".latest .doers .is-vicar")) == 1
+  expect tab.count(css(".latest .others .is-hare")) == 2
+  walk(tab, ["the Baker", "the Widow", "the Twins"])
+  expect tab.count(css(".latest .doers .is-goose")) == 4
+  expect tab.count(css(".latest .others .is-vicar")) == 2
+  expect tab.count(css(".latest .deed-carried .at-market")) == 1
+}

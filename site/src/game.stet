@@ -1,4 +1,5 @@
 // One puzzle, as it's being played.
+import ./art/scene { Scene }
 import ./chart { Chart }
 import ./map { VillageMap }
 import ./moves { NoClearWay }
@@ -30,6 +31,7 @@ pub view Game(puzzle: Puzzle) {
   <main>
     <p class="wanted">{sentence(puzzle.headline)}</p>
     <p class="rumor">{sentence(rumor(puzzle.fact, @route))}</p>
+    <div class="latest"><Scene story={rumor(puzzle.fact, @route)}/></div>
     <VillageMap route={@route} chart={Chart(puzzle.village(), false)} on.tap={tap(value)}/>
     <p class="notice" role="status">{@notice}</p>
   </main>
