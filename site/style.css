@@ -11,12 +11,20 @@
   --sheet: #fffcf3;
   --shade: #2e241d26;
   --red: #b92b21;
+  --green: #2b7040;
   --rumor: #e5432f;
   --highlight: #ffe07a;
   --font-heading: "Iowan Old Style", "Palatino Linotype", Palatino, Georgia, "Liberation Serif", serif;
 }
 
 body { background: var(--paper); color: var(--ink); }
+
+button:not(.plain, .ghost), a.button {
+  border: 2px solid var(--ink);
+  border-radius: 999px;
+  box-shadow: 0 2px 0 var(--ink);
+  font-weight: bold;
+}
 
 /* Every drawing has this outline, unless a shape sets its own. */
 .ink { fill: none; stroke: var(--ink); stroke-width: 2.5; stroke-linecap: round; stroke-linejoin: round; }

@@ -2,5 +2,10 @@ import ./game { Game }
 import ./tales
 
 view Page() {
-  <Game puzzle={tales.all[0].puzzle()}/>
+  <div class="page light">
+    <header>
+      <h1>"By the Time " <em>"It Arrives"</em></h1>
+    </header>
+    <main><Game puzzle={tales.all[0].puzzle()}/></main>
+  </div>
 }

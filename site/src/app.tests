@@ -6,11 +6,13 @@ fn walk(tab: BrowserTab, stops: [Str]) {
   for stop in stops { tab.click(stop) }
 }
 
-fn rumor(tab: BrowserTab) -> Text { tab.texts(css(".rumor")).join("|") }
+fn rumor(tab: BrowserTab) -> Text { tab.texts(css(".latest .speech")).join("|") }
+
+fn prompt(tab: BrowserTab) -> Text { tab.texts(css(".prompt")).join("|") }
 
 test "the sentence changes at each doorstep, and changes back when the line is cut" {
   tab = open_tab("/")
-  expect tab.texts(css(".wanted")) == ["Four geese carried two vicars at the market"]
+  expect tab.texts(css(".wanted .headline")) == ["Four geese carried two vicars at the market"]
   expect rumor(tab) == "One vicar carried two hares at the market"
   tab.click("the Baker")
   expect rumor(tab) == "Two vicars carried four hares at the market"
@@ -35,4 +37,73 @@ test "the picture shows who did it to whom, and how many of each" {
   expect tab.count(css(".latest .doers .is-goose")) == 4
   expect tab.count(css(".latest .others .is-vicar")) == 2
   expect tab.count(css(".latest .deed-carried .at-market")) == 1
+}
+
+test "the headline's red words are the ones that the rumor lacks" {
+  tab = open_tab("/")
+  expect tab.texts(css(".wanted mark")) == ["Four", "geese", "vicars"]
+  walk(tab, ["the Baker", "the Widow"])
+  expect tab.texts(css(".wanted mark")) == ["geese"]
+  tab.click("the Twins")
+  expect tab.count(css(".wanted mark")) == 0
+  expect prompt(tab) == "That's the story! Now get it to the Gazette unspoiled."
+}
+
+test "the strip has the fact, each retelling in route order, and the front page" {
+  tab = open_tab("/")
+  walk(tab, ["corner A3", "the Widow", "corner C3", "the Twins", "the Baker"])
+  expect tab.is_visible("To be continued…")
+
+  // The map lists its doorsteps from the top: baker, twins, widow.
+  expect tab.texts(css(".turn")) == ["3", "2", "1"]
+  tab.click("the Gazette")
+  expect tab.texts(css(".journey .speaker b"))
+    == ["The dull fact", "1. The Widow", "2. The Twins", "3. The Baker"]
+  expect tab.texts(css(".journey .speech")) == [
+    "One vicar carried two hares at the market",
+    "Two hares carried one vicar at the market",
+    "Two geese carried one vicar at the market",
+    "Four geese carried two vicars at the market",
+  ]
+  expect tab.texts(css(".journey mark")) == ["Two", "hares", "one", "vicar", "geese", "Four", "two"]
+  expect tab.count(css(".journey .panel .is-goose")) == 6
+  expect tab.texts(css(".journey .stamp")) == ["Scoop!"]
+}
+
+test "the Gazette prints whatever arrives, and a misprint can be taken back" {
+  tab = open_tab("/")
+  walk(tab, ["the Twins", "the Gazette"])
+  expect tab.texts(css(".journey .headline")) == ["One vicar carried two geese at the market"]
+  expect tab.texts(css(".journey .stamp")) == ["Misprint"]
+  expect prompt(tab).starts_with("Misprint! They ran “One vicar carried two geese at the market.”")
+  tab.click("the Baker")
+  expect prompt(tab) == "The Gazette is the last door. Back up to try another way."
+  tab.click("Undo")
+  expect tab.count(css(".stamp")) == 0 and rumor(tab) == "One vicar carried two geese at the market"
+  tab.click("Start over")
+  expect rumor(tab) == "One vicar carried two hares at the market"
+  expect tab.is_disabled("Undo") and tab.is_disabled("Start over")
+}
+
+test "the page says when the line has shut itself in" {
+  tab = open_tab("/")
+  walk(tab, ["corner B2", "the Baker"])
+  expect prompt(tab) == "The headline's red words are still missing from the rumor."
+  tab.click("corner A1")
+  expect prompt(tab) == "Your line has cut you off from the Gazette. Tap it to back up."
+}
+
+test "the cards state each habit, and follow the rumor" {
+  tab = open_tab("/")
+  expect tab.texts(css(".cast .habit")) == [
+    "Doubles every number.",
+    "Swaps who did what to whom.",
+    "Turn any animal into the next bigger one.",
+  ]
+  expect tab.texts(css(".crib"))
+    == ["snail → frog → hare → goose → fox → hog → bear → moose → ox → whale → mega-whale"]
+  expect tab.texts(css(".crib mark")) == ["hare"]
+  tab.click("the Twins")
+  expect tab.texts(css(".crib mark")) == ["goose"]
+  expect tab.texts(css(".cast .told b")) == ["The Twins"]
 }

@@ -1,38 +1,84 @@
 // One puzzle, as it's being played.
-import ./art/scene { Scene }
+import icons { Icon }
+import ./cast { Cast }
 import ./chart { Chart }
+import ./comic { FactPanel, RetellingPanel, Strip }
+import ./gazette { FrontPage }
 import ./map { VillageMap }
 import ./moves { NoClearWay }
-import ./puzzle { Outcome, Puzzle, rumor }
+import ./prompts
+import ./puzzle { Puzzle, journey, rumor }
 import ./route { Refusal, Route }
 import ./village { Spot }
-import ./wording { sentence }
-
-table explain(refusal: Refusal) -> Str {
-  :no_lane         => "No lane runs that way."
-  :crosses_itself  => "A rumor can't cross its own path."
-  :already_arrived => "The Gazette is the last door. Back up to try another way."
-}
 
 pub view Game(puzzle: Puzzle) {
   var route = Route(puzzle.village())
-  var notice = ""
+
+  // Why the latest move was refused, if it was.
+  var complaint: Text? = none
+
+  live story = rumor(puzzle.fact, @route)
+  live retellings = journey(puzzle.fact, @route)
+  live outcome = puzzle.outcome(@route)
+  live is_at_well = @route.spots.size == 1
 
   fn tap(spot: Spot) {
-    @notice = ""
+    @complaint = none
     moves.tap(edit @route, spot) catch e {
-      @notice = match e {
-        Refusal(refusal) => explain(refusal)
-        NoClearWay(_) => "Your own line or someone's door is in the way."
+      @complaint = match e {
+        Refusal(refusal) => prompts.explain(refusal)
+        NoClearWay(_) => prompts.no_clear_way
       }
     }
   }
 
-  <main>
-    <p class="wanted">{sentence(puzzle.headline)}</p>
-    <p class="rumor">{sentence(rumor(puzzle.fact, @route))}</p>
-    <div class="latest"><Scene story={rumor(puzzle.fact, @route)}/></div>
-    <VillageMap route={@route} chart={Chart(puzzle.village(), false)} on.tap={tap(value)}/>
-    <p class="notice" role="status">{@notice}</p>
-  </main>
+  fn undo() { tap(@route.spots[max(0, @route.spots.size - 2)]) }
+
+  <div class="game">
+    <section class="wanted">
+      <h3>"The headline you want"</h3>
+      <FrontPage headline={puzzle.headline} compared={@story}/>
+    </section>
+    <section class="latest">
+      <h3>"The rumor so far"</h3>
+      <div aria-live="polite">
+        if @retellings.last() is some(retelling) {
+          <RetellingPanel key={@retellings.size} retelling={retelling} number={@retellings.size}/>
+        } else {
+          <FactPanel fact={puzzle.fact}/>
+        }
+      </div>
+    </section>
+    <section class="board">
+      <VillageMap route={@route} chart={Chart(puzzle.village(), false)} on.tap={tap(value)}/>
+      <p class="prompt" class.refused={@complaint is not none} role="status">
+        {@complaint else prompts.next_step(puzzle, @route)}
+      </p>
+      <div class="tools">
+        <button disabled={@is_at_well} on.click={undo()}><Icon name={icons.undo_2}/>"Undo"</button>
+        <button disabled={@is_at_well} on.click={tap(@route.village.well)}>
+          <Icon name={icons.rotate_ccw}/>"Start over"
+        </button>
+      </div>
+    </section>
+    <section class="cast">
+      <h3>"Who lives here"</h3>
+      <Cast
+        villagers={@route.village.doorsteps.values()}
+        tellers={@route.tellers()}
+        story={@story}
+      />
+    </section>
+    <section class="journey">
+      <h3>"How it got about"</h3>
+      <Strip fact={puzzle.fact} retellings={@retellings}>
+        if @outcome == :on_its_way {
+          <p class="unfinished">"To be continued…"</p>
+        } else {
+          stamp = if @outcome == :scoop { "Scoop!" } else { "Misprint" }
+          <FrontPage headline={@story} compared={puzzle.headline} stamp={stamp}/>
+        }
+      </Strip>
+    </section>
+  </div>
 }

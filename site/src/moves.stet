@@ -1,5 +1,6 @@
 // What the player's gestures do to a route.
 import ./route { Refusal, Route }
+import ./search { can_arrive }
 import ./village { Spot }
 
 pub type NoClearWay {}
@@ -13,24 +14,27 @@ pub fn tap(edit route: Route, target: Spot) {
   }
 
   if route.has_arrived() { fail Refusal.already_arrived }
-  way = clear_way(route, target) else fail NoClearWay {}
-  for spot in way { route.step(spot) }
+  route = extended(route, target) else fail NoClearWay {}
 }
 
-fn clear_way(route: Route, target: Spot) -> List<Spot>? {
-  village = route.village
-  var seen = Set.of(route.spots), ways = Deque<List<Spot>>()
-  ways.push_back([])
+// A way that would cut the player off from the last door is only taken if there's no other.
+fn extended(route: Route, target: Spot) -> Route? {
+  var ways = Deque<Route>(), dead_end: Route? = none
+  ways.push_back(route)
   while ways.pop_front() is some(way) {
-    for next in village.neighbors(way.last() else route.tip()) {
-      if next == target { return way + [next] }
-      if seen.has(next) or village.doorsteps.has(next) or next == village.last_door { continue }
-      seen.add(next)
-      ways.push_back(way + [next])
+    for next in way.open_steps() {
+      var longer = copy way
+      longer.step(next)
+      if next == target {
+        if can_arrive(longer) { return longer }
+        if dead_end is none { dead_end = longer }
+      } else if not route.village.doorsteps.has(next) {
+        ways.push_back(longer)
+      }
     }
   }
 
-  none
+  dead_end
 }
 
 // A drag or an arrow key moves one lane at a time, and rubs out the last lane by retracing it.

@@ -1,5 +1,6 @@
 import ./puzzle { hamlet }
 import ./route { from_directions }
+import ./tales
 
 fn tapped(directions: Str, column: Int, row: Int) -> Route {
   var route = from_directions(hamlet, directions)
@@ -16,6 +17,12 @@ test "a tap goes round the doorsteps that weren't chosen" {
 test "a tap can't reach across the route" {
   expect tapped("es", 0, 1) == from_directions(hamlet, "esw")
   expect tapped("essw", 2, 1) fails NoClearWay {}
+}
+
+test "a tap doesn't wall the player in if it needn't" {
+  var route = from_directions(tales.all[0].puzzle().village(), "seen")
+  tap(edit route, Spot { column: 1, row: 0 })
+  expect route == from_directions(route.village, "seenwn")
 }
 
 test "a tap on the route cuts it back, even once it has arrived" {

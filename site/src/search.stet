@@ -22,6 +22,17 @@ pub fn each_ending(route: Route, visit: fn(Route)) {
   }
 }
 
+pub fn can_arrive(route: Route) -> Bool {
+  var seen = Set.of(route.spots), frontier: List<Spot> = [route.tip()]
+  while frontier.pop() is some(spot) {
+    if spot == route.village.last_door { return true }
+    seen.add(spot)
+    frontier.append(route.village.neighbors(spot).filter(next => not seen.has(next)))
+  }
+
+  false
+}
+
 // Keep the route as far as `from`, and step from there to `to`.
 pub data Hint { from: Spot, to: Spot }
 

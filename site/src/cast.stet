@@ -1,0 +1,76 @@
+// The cards that state each villager's habit in full.
+import ./art/portraits { Portrait, color_of }
+import ./story { Creature, Deed, Rank, Species, Story }
+import ./villagers { Villager, misheard, rhyme }
+
+pub view Cast(villagers: [Villager], tellers: [Villager], story: Story) {
+  <ul>
+    for villager in Villager.all if villagers.has(villager) {
+      <li class.told={tellers.has(villager)}>
+        <Portrait villager={villager}/>
+        <p>
+          <b style.color={color_of(villager)}>"The {villager.title}"</b>
+          if tellers.has(villager) { <small>" ✓ told"</small> }
+          <span class="habit">{villager.habit}</span>
+        </p>
+        <Crib villager={villager} story={story}/>
+      </li>
+    }
+  </ul>
+}
+
+// The words that a habit works through, so that nothing has to be guessed.
+view Crib(villager: Villager, story: Story) {
+  match villager {
+    :twins => <Chains chains={[animal_ladder()]} link="→" story={story}/>
+    :butler => <Chains chains={[Rank.all.map(it => "{it.name}")]} link="→" story={story}/>
+    :matchmaker => <Chains chains={[Deed.all.map(it => "{it.name}")]} link="→" story={story}/>
+    :poet => <Chains chains={rhyming_pairs()} link="⇄" story={story}/>
+    :grandpa => <Chains chains={misheard_pairs()} link="⇄" story={story}/>
+    else => {}
+  }
+}
+
+fn animal_ladder() -> List<Text> { Species.all.map(it => "{it.name}") + ["mega-whale"] }
+
+fn rhyming_pairs() -> List<List<Text>> {
+  var pairs = List<List<Text>>()
+  for species in Species.all {
+    if Int(species) < Int(rhyme(species)) { pairs.push([species.name, rhyme(species).name]) }
+  }
+
+  pairs
+}
+
+fn misheard_pairs() -> List<List<Text>> {
+  var pairs = List<List<Text>>()
+  for deed in Deed.all {
+    if Int(deed) < Int(misheard(deed)) { pairs.push([deed.name, misheard(deed).name]) }
+  }
+
+  pairs
+}
+
+// The words that are in the story now stand out.
+view Chains(chains: [List<Text>], link: Str, story: Story) {
+  in_play = [kind_of(story.doers.creature), kind_of(story.others.creature), story.deed.name]
+
+  <p class="crib">
+    for i, chain in chains key i {
+      if i > 0 { ", " }
+      <span class="chain">
+        for j, word in chain key j {
+          if j > 0 { " {link} " }
+          if in_play.has(word) { <mark>{word}</mark> } else { {word} }
+        }
+      </span>
+    }
+  </p>
+}
+
+fn kind_of(creature: Creature) -> Str {
+  match creature {
+    :animal(animal) => animal.species.name
+    :person(rank) => rank.name
+  }
+}

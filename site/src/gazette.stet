@@ -1,0 +1,18 @@
+// A front page of the village's newspaper.
+import ./art/scene { Scene }
+import ./comic { Sentence }
+import ./story { Story }
+
+// The headline's words are red where they differ from `compared`.
+pub view FrontPage(headline: Story, compared: Story, stamp: Str? = none) {
+  <figure class="front-page">
+    <figcaption>
+      <p class="masthead">"The Gazette"</p>
+      <p class="headline"><Sentence story={headline} compared={compared}/></p>
+    </figcaption>
+    <div class="photo"><Scene story={headline}/></div>
+    if stamp is some(word) {
+      <p class="stamp" class.approved={headline == compared}>{word}</p>
+    }
+  </figure>
+}
