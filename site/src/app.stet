@@ -1,11 +1,15 @@
 import ./game { Game }
 import ./tales
 
-view Page() {
+view Layout(children: view()) {
   <div class="page light">
     <header>
       <h1>"By the Time " <em>"It Arrives"</em></h1>
     </header>
-    <main><Game puzzle={tales.all[0].puzzle()}/></main>
+    <main>children()</main>
   </div>
+}
+
+view Page() at "/" in Layout {
+  <Game puzzle={tales.all[0].puzzle()}/>
 }

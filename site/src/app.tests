@@ -2,13 +2,13 @@ import test_tabs { BrowserTab, css, open_tab }
 
 with test_tabs
 
-fn walk(tab: BrowserTab, stops: [Str]) {
+pub fn walk(tab: BrowserTab, stops: [Str]) {
   for stop in stops { tab.click(stop) }
 }
 
-fn rumor(tab: BrowserTab) -> Text { tab.texts(css(".latest .speech")).join("|") }
+pub fn rumor(tab: BrowserTab) -> Text { tab.texts(css(".latest .speech")).join("|") }
 
-fn prompt(tab: BrowserTab) -> Text { tab.texts(css(".prompt")).join("|") }
+pub fn prompt(tab: BrowserTab) -> Text { tab.texts(css(".prompt")).join("|") }
 
 test "the sentence changes at each doorstep, and changes back when the line is cut" {
   tab = open_tab("/")

@@ -1,5 +1,5 @@
 // Where a village's corners and lanes fall in its drawing.
-import ./village { Spot, Village }
+import ./village { Heading, Spot, Village }
 
 const cell_width = 164.0
 const cell_height = 142.0
@@ -44,6 +44,12 @@ pub fn Chart.point(self, spot: Spot) -> Point {
     x: left_margin + cell_width * F64(across) + wobble(7 * across + 3 * down),
     y: top_margin + cell_height * F64(down) + wobble(5 * across + 11 * down + 4),
   }
+}
+
+// The corner that lies this way on the screen, where north is up.
+pub fn Chart.beside(self, spot: Spot, heading: Heading) -> Spot {
+  if not @is_upright { return spot.toward(heading) }
+  Spot { column: spot.column + heading.down, row: spot.row + heading.across }
 }
 
 // A repeatable nudge of up to 6 either way, since no village was built with a ruler.

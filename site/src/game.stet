@@ -1,10 +1,12 @@
 // One puzzle, as it's being played.
 import icons { Icon }
+import widgets/shortcuts
 import ./cast { Cast }
 import ./chart { Chart }
 import ./comic { FactPanel, RetellingPanel, Strip }
 import ./gazette { FrontPage }
-import ./map { VillageMap }
+import ./keys
+import ./map { Drag, VillageMap }
 import ./moves { NoClearWay }
 import ./prompts
 import ./puzzle { Puzzle, journey, rumor }
@@ -16,7 +18,10 @@ pub view Game(puzzle: Puzzle) {
 
   // Why the latest move was refused, if it was.
   var complaint: Text? = none
+  var drag: Drag? = none
+  var listener = shortcuts.Listener()
 
+  live chart = Chart(puzzle.village(), false)
   live story = rumor(puzzle.fact, @route)
   live retellings = journey(puzzle.fact, @route)
   live outcome = puzzle.outcome(@route)
@@ -34,7 +39,29 @@ pub view Game(puzzle: Puzzle) {
 
   fn undo() { tap(@route.spots[max(0, @route.spots.size - 2)]) }
 
-  <div class="game">
+  fn slide(spot: Spot) {
+    @complaint = none
+    moves.slide(edit @route, spot) catch refusal { @complaint = prompts.explain(refusal) }
+  }
+
+  // A hand that wanders far from the line, or overshoots the last door, isn't scolded.
+  fn sweep(spot: Spot) {
+    is_overshoot = @route.has_arrived() and not @route.spots.has(spot)
+    if @route.tip().distance(spot) == 1 and not is_overshoot { slide(spot) }
+  }
+
+  fn obey(order: keys.Order) {
+    match order {
+      :walk(heading) => slide(@chart.beside(@route.tip(), heading))
+      :undo => undo()
+      :start_over => tap(@route.village.well)
+    }
+  }
+
+  <div
+    class="game"
+    on.keydown={if @listener.press(event, keys.commands) is some(order) { obey(order) }}
+  >
     <section class="wanted">
       <h3>"The headline you want"</h3>
       <FrontPage headline={puzzle.headline} compared={@story}/>
@@ -50,7 +77,13 @@ pub view Game(puzzle: Puzzle) {
       </div>
     </section>
     <section class="board">
-      <VillageMap route={@route} chart={Chart(puzzle.village(), false)} on.tap={tap(value)}/>
+      <VillageMap
+        route={@route}
+        chart={@chart}
+        drag={edit @drag}
+        on.tap={tap(value)}
+        on.sweep={sweep(value)}
+      />
       <p class="prompt" class.refused={@complaint is not none} role="status">
         {@complaint else prompts.next_step(puzzle, @route)}
       </p>

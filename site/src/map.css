@@ -11,6 +11,7 @@ svg { display: block; width: 100%; }
 
 .lane-edge { stroke: #a8ab6e; stroke-width: 25; }
 .lane { stroke: #f8ecc9; stroke-width: 20; }
+.leash { stroke: var(--rumor); stroke-width: 6; stroke-dasharray: 0 11; }
 .route-edge { stroke-width: 14; }
 .route { stroke: var(--rumor); stroke-width: 10; }
 .route-flow { stroke: #ffe9c4; stroke-width: 4; stroke-dasharray: 0 16; animation: flow 0.9s linear infinite; }

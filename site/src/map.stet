@@ -1,21 +1,62 @@
 // The village from above, with the route on it.
 import ./art/buildings { GazetteOffice, House, Newspaper, Scenery, Well }
 import ./art/portraits { Bust }
-import ./chart { Chart }
+import ./chart { Chart, Point }
 import ./route { Route }
 import ./village { Spot, Village }
 
-pub view VillageMap(route: Route, chart: Chart, on.tap: Spot) {
+// The pointer that's drawing, and where it was last seen.
+pub data Drag { pointer: Int, at: Point }
+
+pub view VillageMap(route: Route, chart: Chart, edit drag: Drag?, on.tap: Spot, on.sweep: Spot) {
   live spots = route.village.spots()
   live open_steps = route.open_steps()
 
-  <div class="map" role="group" aria-label="The village">
+  fn press(event: PointerEvent, spot: Spot) {
+    is_second_finger = event.touch and @drag is not none
+    if event.button != 0 or is_second_finger { return }
+    @drag = Drag { pointer: event.id, at: chart.point(spot) }
+    on.tap(spot)
+  }
+
+  fn follow(event: PointerEvent) {
+    last = @drag else return
+    if event.id != last.pointer { return }
+    scale = chart.width() / event.width
+    at = Point { x: event.x * scale, y: event.y * scale }
+    for spot in chart.spots_along(@spots, last.at, at) { on.sweep(spot) }
+    @drag = Drag { pointer: event.id, at }
+  }
+
+  fn release(event: PointerEvent) {
+    if @drag?.pointer == event.id { @drag = none }
+  }
+
+  // A button that's let go in another window is never reported.
+  task release_on_blur {
+    loop {
+      await Window.wait_for(["blur"])
+      @drag = none
+    }
+  }
+
+  <div
+    class="map"
+    role="group"
+    aria-label="The village"
+    on.pointermove={follow(event)}
+    on.pointerup={release(event)}
+    on.pointercancel={release(event)}
+  >
     <svg class="ink" viewBox="0 0 {chart.width()} {chart.height()}" aria-hidden="true">
       <Lanes village={route.village} chart={chart}/>
       for spot in @spots key (spot.column, spot.row) {
         <g transform="translate({chart.point(spot).pair()})">
           <Plot route={route} spot={spot} on.knock={on.tap(spot)}/>
         </g>
+      }
+      if @drag is some(drag) and not route.has_arrived() {
+        <path class="leash" d="M{chart.point(route.tip()).pair()} L{drag.at.pair()}"/>
       }
       <path class="route-edge" d={chart.path(route.spots)}/>
       <path class="route" d={chart.path(route.spots)}/>
@@ -28,6 +69,8 @@ pub view VillageMap(route: Route, chart: Chart, on.tap: Spot) {
     </svg>
     for spot in @spots key (spot.column, spot.row) {
       point = chart.point(spot)
+      // The empty handler keeps a drag going outside the map. A pointer's click is ignored, since
+      // it comes at the end of a drag too, but a key's or a screen reader's counts.
       <button
         class="spot plain"
         aria-label={spot_name(route.village, spot)}
@@ -35,7 +78,9 @@ pub view VillageMap(route: Route, chart: Chart, on.tap: Spot) {
         tabindex={if @open_steps.has(spot) { 0 } else { -1 }}
         style.left="{100.0 * point.x / chart.width()}%"
         style.top="{100.0 * point.y / chart.height()}%"
-        on.click={on.tap(spot)}
+        on.pointerdown={press(event, spot)}
+        on.pointermove={}
+        on.click={if event.click_count == 0 { on.tap(spot) }}
       ></button>
     }
   </div>

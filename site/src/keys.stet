@@ -1,0 +1,14 @@
+// The keyboard's commands.
+import widgets/shortcuts { Command }
+import ./village { Heading }
+
+pub type Order = walk(Heading) | undo | start_over
+
+pub const commands: List<Command<Order>> = [
+  Command { id: Order.walk(:north), label: "Walk up", keys: "up" },
+  Command { id: Order.walk(:south), label: "Walk down", keys: "down" },
+  Command { id: Order.walk(:west), label: "Walk left", keys: "left" },
+  Command { id: Order.walk(:east), label: "Walk right", keys: "right" },
+  Command { id: Order.undo, label: "Undo a step", keys: "backspace" },
+  Command { id: Order.start_over, label: "Start over", keys: "r" },
+]

@@ -1,0 +1,98 @@
+import test_tabs { BrowserTab, css, open_tab }
+import ./app { prompt, rumor }
+
+with test_tabs
+
+const first_chart = Chart { columns: 4, rows: 3, is_upright: false }
+
+fn at(column: Int, row: Int) -> Point { first_chart.point(Spot { column, row }) }
+
+// Where a corner is drawn, in pixels from the top left of the map.
+fn on_screen(tab: BrowserTab, column: Int, row: Int) -> Point {
+  scale = tab.bounding_box(css(".map")).width / first_chart.width()
+  Point { x: at(column, row).x * scale, y: at(column, row).y * scale }
+}
+
+fn move_to(tab: BrowserTab, corners: [(Int, Int)]) {
+  for (column, row) in corners {
+    point = on_screen(tab, column, row)
+    tab.point_at(css(".map"), point.x, point.y)
+  }
+}
+
+// The corners that the drawn line goes through, read back from its path, as in "A2 A1 B1".
+fn drawn(tab: BrowserTab) -> Text {
+  path = tab.attribute(css(".route"), "d") else panic("no line is drawn")
+  var names = List<Text>()
+  for piece in path.replace("M", "").split_text(" Q") {
+    for i in 0..12 {
+      if " {piece}".ends_with(" {at(i % 4, i / 4).pair()}") {
+        names.push("{Char(u8(i % 4) + 'A')}{i / 4 + 1}")
+      }
+    }
+  }
+
+  names.join(" ")
+}
+
+fn start_drag() -> BrowserTab {
+  tab = open_tab("/")
+  move_to(tab, [(0, 1)])
+  tab.pointer_down()
+  tab
+}
+
+test "a quick drag draws every lane that it passes, and stays drawn when it's let go" {
+  tab = start_drag()
+  move_to(tab, [(0, 0), (1, 0), (1, 2)])
+  tab.pointer_up()
+  move_to(tab, [(2, 2)])
+  expect drawn(tab) == "A2 A1 B1 B2 B3"
+  expect rumor(tab) == "Four hares carried two vicars at the market"
+}
+
+test "a drag can't cross its own line, but can retrace it" {
+  tab = start_drag()
+  move_to(tab, [(2, 1), (2, 0), (1, 0), (1, 2)])
+  expect drawn(tab) == "A2 B2 C2 C1 B1"
+  expect prompt(tab) == "A rumor can't cross its own path."
+  move_to(tab, [(1, 0), (2, 0), (1, 0), (2, 0)])
+  expect drawn(tab) == "A2 B2 C2 C1"
+  expect rumor(tab) == "One vicar carried two geese at the market"
+}
+
+test "a drag that's let go outside the map is over" {
+  tab = start_drag()
+  move_to(tab, [(0, 0)])
+  tab.point_at(css(".map"), -80.0, on_screen(tab, 0, 0).y)
+  expect tab.count(css(".leash")) == 1
+  tab.pointer_up()
+  move_to(tab, [(0, 0), (1, 0)])
+  expect drawn(tab) == "A2 A1" and tab.count(css(".leash")) == 0
+}
+
+test "a finger draws, and a second finger is ignored" {
+  tab = open_tab("/")
+  (well, corner) = (on_screen(tab, 0, 1), on_screen(tab, 1, 1))
+  (widow, twins) = (on_screen(tab, 1, 2), on_screen(tab, 2, 1))
+  tab.finger_down(css(".map"), well.x, well.y)
+  tab.finger_move(css(".map"), corner.x, corner.y)
+  tab.finger_down(css(".map"), widow.x, widow.y, finger: 2)
+  tab.finger_up(finger: 2)
+  tab.finger_move(css(".map"), twins.x, twins.y)
+  tab.finger_up()
+  expect drawn(tab) == "A2 B2 C2"
+}
+
+test "the keys walk, undo and start over" {
+  tab = open_tab("/")
+  tab.press("left")
+  expect prompt(tab) == "No lane runs that way."
+  for key in ["up", "right", "right", "left", "down", "down"] { tab.press(key) }
+  expect drawn(tab) == "A2 A1 B1 B2 B3"
+  tab.press("backspace")
+  expect drawn(tab) == "A2 A1 B1 B2"
+  tab.press("r")
+  tab.press_in("corner B2", "enter")
+  expect drawn(tab) == "A2 B2"
+}
