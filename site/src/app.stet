@@ -1,15 +1,31 @@
+// By the Time It Arrives: walk a dull fact through a village, and have it arrive as a headline.
+import router
+import widgets/tooltips
+import ./edition { Edition }
 import ./game { Game }
-import ./tales
+import ./masthead { Masthead }
+import ./progress
+
+// This is fixed as the page loads, so that a win doesn't whisk the player off to the next tale.
+var opening_tale = progress.first_unwon_tale() else Edition.tale(1)
+
+live linked = Edition.from_id(router.query("village") else @opening_tale.id())
+live current = @linked else @opening_tale
+live puzzle = @current.puzzle()
 
 view Layout(children: view()) {
   <div class="page light">
-    <header>
-      <h1>"By the Time " <em>"It Arrives"</em></h1>
-    </header>
+    <Masthead current={@current}/>
+    if @linked is none {
+      <p class="alert warning" role="alert">
+        "That link got garbled on the way. Here's another village."
+      </p>
+    }
     <main>children()</main>
+    <tooltips.Tooltips/>
   </div>
 }
 
 view Page() at "/" in Layout {
-  <Game puzzle={tales.all[0].puzzle()}/>
+  <Game key={@current.id()} edition={@current} puzzle={@puzzle}/>
 }

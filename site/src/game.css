@@ -6,9 +6,10 @@
     "journey journey journey" auto
     / clamp(250px, 20%, 310px) minmax(0, 1fr) clamp(236px, 20%, 300px);
   gap: 16px 26px;
+  outline: none;
 }
 
-h3 {
+h2 {
   margin: 0 0 6px;
   color: var(--faint-ink);
   font: bold 12px/1.3 var(--font-sans);
@@ -19,9 +20,10 @@ h3 {
 .wanted { grid-area: wanted; --headline-size: 19px; }
 .latest { grid-area: latest; --speech-size: 18px; }
 .board { grid-area: board; }
+.board h2 { color: var(--ink); text-align: center; margin-bottom: 8px; }
 .cast { grid-area: cast; }
 .journey { grid-area: journey; margin-top: 8px; padding-top: 14px; border-top: 4px double var(--ink); }
-.journey h3 { margin-bottom: 12px; text-align: center; }
+.journey h2 { margin-bottom: 12px; text-align: center; }
 
 .prompt {
   align-content: center;

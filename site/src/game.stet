@@ -4,16 +4,18 @@ import widgets/shortcuts
 import ./cast { Cast }
 import ./chart { Chart }
 import ./comic { FactPanel, RetellingPanel, Strip }
+import ./edition { Edition }
 import ./gazette { FrontPage }
 import ./keys
 import ./map { Drag, VillageMap }
 import ./moves { NoClearWay }
+import ./progress
 import ./prompts
 import ./puzzle { Puzzle, journey, rumor }
 import ./route { Refusal, Route }
 import ./village { Spot }
 
-pub view Game(puzzle: Puzzle) {
+pub view Game(edition: Edition, puzzle: Puzzle) {
   var route = Route(puzzle.village())
 
   // Why the latest move was refused, if it was.
@@ -26,6 +28,12 @@ pub view Game(puzzle: Puzzle) {
   live retellings = journey(puzzle.fact, @route)
   live outcome = puzzle.outcome(@route)
   live is_at_well = @route.spots.size == 1
+
+  task celebrate {
+    run while @outcome == :scoop and @drag is none
+
+    progress.record_win(edition)
+  }
 
   fn tap(spot: Spot) {
     @complaint = none
@@ -58,16 +66,19 @@ pub view Game(puzzle: Puzzle) {
     }
   }
 
+  // It takes the focus from the link that led here, so that the arrow keys work at once.
   <div
     class="game"
+    tabindex="-1"
+    autofocus
     on.keydown={if @listener.press(event, keys.commands) is some(order) { obey(order) }}
   >
     <section class="wanted">
-      <h3>"The headline you want"</h3>
+      <h2>"The headline you want"</h2>
       <FrontPage headline={puzzle.headline} compared={@story}/>
     </section>
     <section class="latest">
-      <h3>"The rumor so far"</h3>
+      <h2>"The rumor so far"</h2>
       <div aria-live="polite">
         if @retellings.last() is some(retelling) {
           <RetellingPanel key={@retellings.size} retelling={retelling} number={@retellings.size}/>
@@ -77,6 +88,7 @@ pub view Game(puzzle: Puzzle) {
       </div>
     </section>
     <section class="board">
+      <h2>{edition.title()}</h2>
       <VillageMap
         route={@route}
         chart={@chart}
@@ -95,7 +107,7 @@ pub view Game(puzzle: Puzzle) {
       </div>
     </section>
     <section class="cast">
-      <h3>"Who lives here"</h3>
+      <h2>"Who lives here"</h2>
       <Cast
         villagers={@route.village.doorsteps.values()}
         tellers={@route.tellers()}
@@ -103,7 +115,7 @@ pub view Game(puzzle: Puzzle) {
       />
     </section>
     <section class="journey">
-      <h3>"How it got about"</h3>
+      <h2>"How it got about"</h2>
       <Strip fact={puzzle.fact} retellings={@retellings}>
         if @outcome == :on_its_way {
           <p class="unfinished">"To be continued…"</p>

@@ -1,0 +1,53 @@
+// Names each puzzle, so that it can go in a link and in the list of wins.
+import time { Date }
+import ./generator { Scale, generate }
+import ./puzzle { Puzzle }
+import ./tales
+
+pub const tale_count = 10
+
+pub type TaleNumber = Int where 1 <= it <= tale_count
+pub type Edition = tale(TaleNumber) | daily(Date) | made_up(scale: Scale, seed: Int)
+
+pub fn every_tale() -> List<Edition> { List.filled_by(tale_count, i => Edition.tale(i + 1)) }
+
+pub fn Edition.puzzle(self) -> Puzzle {
+  match self {
+    :tale(number) => tales.all[number - 1].puzzle()
+    :daily(date) => generate(:village, date.year * 10_000 + Int(date.month) * 100 + date.day)
+    :made_up(scale, seed) => generate(scale, seed)
+  }
+}
+
+pub fn Edition.title(self) -> Text {
+  match self {
+    :tale(number) => "No. {number}: {tales.all[number - 1].title}"
+    :daily(date) => "The Daily Rumor, {date}"
+    :made_up(scale, seed) => "The {scale.name} of {place_name(seed)}"
+  }
+}
+
+fn place_name(seed: Int) -> Text {
+  prefixes = ["Much", "Little", "Nether", "Upper", "Great", "Long", "Chipping"]
+  names = ["Muttering", "Tattle", "Blather", "Earshot", "Prattle", "Hearsay", "Natter", "Whisper"]
+  "{prefixes[seed.floor_mod(prefixes.size)]} {names[seed.floor_mod(names.size)]}"
+}
+
+pub fn Edition.id(self) -> Text {
+  match self {
+    :tale(number) => "tale-{number}"
+    :daily(date) => "daily-{date}"
+    :made_up(scale, seed) => "{scale.name}-{seed}"
+  }
+}
+
+pub fn Edition.link(self) -> Href { "/?village={@id()}" }
+
+pub fn Edition.from_id(id: Str) -> Edition? {
+  (kind, some(rest)) = id.cut('-') else return none
+  match kind {
+    "tale" => Edition.tale(try TaleNumber.of(try rest.to_int()))
+    "daily" => Edition.daily(try Date.parse(rest))
+    else => Edition.made_up(try Scale.from_name(kind), try rest.to_int())
+  }
+}

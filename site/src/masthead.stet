@@ -1,0 +1,48 @@
+// The top of the page, where a village is chosen.
+import icons { Icon }
+import locale
+import router
+import widgets/menus
+import ./edition { Edition, every_tale }
+import ./generator { Scale }
+import ./progress
+
+pub view Masthead(current: Edition) {
+  <header>
+    <h1>"By the Time " <em>"It Arrives"</em></h1>
+    <nav aria-label="Tales">
+      for i, tale in every_tale() key i {
+        is_won = progress.has_won(tale)
+        <a
+          href={tale.link()}
+          class.won={is_won}
+          aria-label={if is_won { "{tale.title()} (won)" } else { tale.title() }}
+          aria-current={if tale == current { "page" }}
+          data-tip={tale.title()}
+        >
+          "{i + 1}"
+        </a>
+      }
+    </nav>
+    <div class="extras">
+      <button class="ghost" on.click={visit_daily()}><Icon name={icons.calendar}/>"Daily"</button>
+      <menus.Menu class="ghost">
+        view label() { <Icon name={icons.dices}/>"Random" }
+        for scale in Scale.all {
+          <menus.MenuItem on.click={visit_made_up(scale)}>
+            "A {scale.name} of {scale.houses} gossips"
+          </menus.MenuItem>
+        }
+      </menus.Menu>
+    </div>
+  </header>
+}
+
+fn visit_daily() {
+  today = locale.local_date(Clock.now()) else panic("the browser doesn't know its own time zone")
+  router.push(Edition.daily(today).link())
+}
+
+pub fn visit_made_up(scale: Scale) {
+  router.push(Edition.made_up(scale, Random.below(1_000_000)).link())
+}

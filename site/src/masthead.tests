@@ -1,0 +1,59 @@
+import test_tabs { BrowserTab, css, open_tab, role, wait }
+import ./app { rumor, walk }
+
+with test_tabs
+
+fn title(tab: BrowserTab) -> Text { tab.texts(css(".board h2")).join("|") }
+
+test "a win is ticked off, and the next visit opens at the next tale" {
+  tab = open_tab("/")
+  walk(tab, ["the Twins", "the Gazette"])
+  expect tab.count(css("nav .won")) == 0
+  walk(tab, ["Start over", "the Baker", "the Widow", "the Twins", "the Gazette"])
+  expect tab.texts(css("nav .won")) == ["1"] and title(tab) == "No. 1: Pass It On"
+  tab.reload()
+  expect tab.texts(css("nav .won")) == ["1"] and title(tab) == "No. 2: Don't Tell the Widow"
+}
+
+test "a half-drawn route doesn't follow the player to another village" {
+  tab = open_tab("/")
+  walk(tab, ["the Baker", "No. 4: Rhyme and Reason"])
+  expect rumor(tab) == "One farmer carried two hares behind the barn" and tab.is_disabled("Undo")
+  expect tab.texts(css("nav [aria-current]")) == ["4"]
+  tab.back()
+  expect rumor(tab) == "One vicar carried two hares at the market"
+}
+
+test "a random village's address gives a friend the same puzzle" {
+  tab = open_tab("/")
+  walk(tab, ["Random", "A town of 8 gossips"])
+  expect tab.count(css(".cast li")) == 8
+  friend = open_tab(tab.address(), browser: "friend")
+  expect friend.texts(css(".game")) == tab.texts(css(".game"))
+}
+
+test "the daily village changes overnight, even in a tab that stayed open" {
+  tab = open_tab("/")
+  tab.click("Daily")
+  yesterday = tab.texts(css(".wanted .headline"))
+  wait(24h)
+  tab.click("Daily")
+  expect title(tab).starts_with("The Daily Rumor")
+  expect tab.texts(css(".wanted .headline")) != yesterday
+}
+
+test "the arrow keys don't walk while a menu has them" {
+  tab = open_tab("/")
+  tab.click("Random")
+  tab.press("down")
+  expect tab.is_disabled("Undo")
+}
+
+test "a garbled link says so, and still gives a game" {
+  tab = open_tab("/?village=tale-99")
+  expect tab.has_text(role(:alert), "garbled") and title(tab) == "No. 1: Pass It On"
+  tab.click("No. 3: The Second Post")
+  expect tab.count(css(".alert")) == 0
+  tab.press("right")
+  expect rumor(tab) == "Two mayors carried six frogs by the pond"
+}
