@@ -1,5 +1,6 @@
 // By the Time It Arrives: walk a dull fact through a village, and have it arrive as a headline.
 import router
+import widgets/toasts
 import widgets/tooltips
 import ./edition { Edition }
 import ./game { Game }
@@ -22,6 +23,7 @@ view Layout(children: view()) {
       </p>
     }
     <main>children()</main>
+    <toasts.ToastList/>
     <tooltips.Tooltips/>
   </div>
 }

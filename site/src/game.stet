@@ -5,6 +5,7 @@ import ./cast { Cast }
 import ./chart { Chart }
 import ./comic { FactPanel, RetellingPanel, Strip }
 import ./edition { Edition }
+import ./finale { Finale }
 import ./gazette { FrontPage }
 import ./keys
 import ./map { Drag, VillageMap }
@@ -21,6 +22,7 @@ pub view Game(edition: Edition, puzzle: Puzzle) {
   // Why the latest move was refused, if it was.
   var complaint: Text? = none
   var drag: Drag? = none
+  var shows_finale = false
   var listener = shortcuts.Listener()
 
   live chart = Chart(puzzle.village(), false)
@@ -29,10 +31,13 @@ pub view Game(edition: Edition, puzzle: Puzzle) {
   live outcome = puzzle.outcome(@route)
   live is_at_well = @route.spots.size == 1
 
+  // A drag that only brushes the last door hasn't won yet.
   task celebrate {
     run while @outcome == :scoop and @drag is none
 
     progress.record_win(edition)
+    await sleep(600ms)
+    @shows_finale = true
   }
 
   fn tap(spot: Spot) {
@@ -104,6 +109,9 @@ pub view Game(edition: Edition, puzzle: Puzzle) {
         <button disabled={@is_at_well} on.click={tap(@route.village.well)}>
           <Icon name={icons.rotate_ccw}/>"Start over"
         </button>
+        if @outcome == :scoop {
+          <button class="primary" on.click={@shows_finale = true}>"Read all about it"</button>
+        }
       </div>
     </section>
     <section class="cast">
@@ -125,5 +133,13 @@ pub view Game(edition: Edition, puzzle: Puzzle) {
         }
       </Strip>
     </section>
+    if @shows_finale {
+      <Finale
+        edition={edition}
+        puzzle={puzzle}
+        retellings={@retellings}
+        on.close={@shows_finale = false}
+      />
+    }
   </div>
 }

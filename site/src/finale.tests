@@ -1,0 +1,54 @@
+import test_tabs { BrowserTab, css, open_tab, wait }
+import ./app { rumor, walk }
+
+with test_tabs
+
+fn win_first_tale() -> BrowserTab {
+  tab = open_tab("/")
+  walk(tab, ["the Baker", "the Widow", "the Twins", "the Gazette"])
+  tab
+}
+
+test "a win shows the comic of the player's own route, and leads on to the next tale" {
+  tab = open_tab("/")
+  walk(tab, ["corner A3", "the Widow", "the Baker", "the Twins", "the Gazette"])
+  wait(1s)
+  expect tab.texts(css("dialog .speech")) == [
+    "One vicar carried two hares at the market",
+    "Two hares carried one vicar at the market",
+    "Four hares carried two vicars at the market",
+    "Four geese carried two vicars at the market",
+  ]
+  expect tab.has_text(css("dialog header"), "It took 3 doorsteps")
+  tab.click("Next tale")
+  expect tab.count(css("dialog")) == 0
+  expect rumor(tab) == "Six hogs watched one farmer behind the barn"
+  expect tab.texts(css("nav .won")) == ["1"]
+}
+
+test "the comic stays closed until it's asked for again" {
+  tab = win_first_tale()
+  wait(1s)
+  tab.press("escape")
+  wait(2s)
+  expect tab.count(css("dialog")) == 0
+  tab.click("Read all about it")
+  expect tab.count(css("dialog")) == 1
+}
+
+test "a win that's undone at once shows no comic" {
+  tab = win_first_tale()
+  tab.click("Undo")
+  wait(2s)
+  expect tab.count(css("dialog")) == 0
+}
+
+test "a dare has both ends of the story, and a link" {
+  tab = win_first_tale()
+  wait(1s)
+  tab.click("Dare a friend")
+  dare = tab.copied() else panic("nothing was copied")
+  expect dare.lines()[0] == "It left the well as “One vicar carried two hares at the market.”"
+  expect dare.lines()[1] == "It arrived as “Four geese carried two vicars at the market.”"
+  expect dare.ends_with("/?village=tale-1")
+}
