@@ -14,6 +14,7 @@ import ./progress
 import ./prompts
 import ./puzzle { Puzzle, journey, rumor }
 import ./route { Refusal, Route }
+import ./search { Hint }
 import ./village { Spot }
 
 pub view Game(edition: Edition, puzzle: Puzzle) {
@@ -21,6 +22,7 @@ pub view Game(edition: Edition, puzzle: Puzzle) {
 
   // Why the latest move was refused, if it was.
   var complaint: Text? = none
+  var hint: Hint? = none
   var drag: Drag? = none
   var shows_finale = false
   var listener = shortcuts.Listener()
@@ -40,8 +42,18 @@ pub view Game(edition: Edition, puzzle: Puzzle) {
     @shows_finale = true
   }
 
-  fn tap(spot: Spot) {
+  fn clear_advice() {
     @complaint = none
+    @hint = none
+  }
+
+  fn give_hint() {
+    clear_advice()
+    @hint = search.hint(puzzle, @route)
+  }
+
+  fn tap(spot: Spot) {
+    clear_advice()
     moves.tap(edit @route, spot) catch e {
       @complaint = match e {
         Refusal(refusal) => prompts.explain(refusal)
@@ -53,7 +65,7 @@ pub view Game(edition: Edition, puzzle: Puzzle) {
   fn undo() { tap(@route.spots[max(0, @route.spots.size - 2)]) }
 
   fn slide(spot: Spot) {
-    @complaint = none
+    clear_advice()
     moves.slide(edit @route, spot) catch refusal { @complaint = prompts.explain(refusal) }
   }
 
@@ -66,6 +78,7 @@ pub view Game(edition: Edition, puzzle: Puzzle) {
   fn obey(order: keys.Order) {
     match order {
       :walk(heading) => slide(@chart.beside(@route.tip(), heading))
+      :hint => give_hint()
       :undo => undo()
       :start_over => tap(@route.village.well)
     }
@@ -97,12 +110,13 @@ pub view Game(edition: Edition, puzzle: Puzzle) {
       <VillageMap
         route={@route}
         chart={@chart}
+        hint={@hint}
         drag={edit @drag}
         on.tap={tap(value)}
         on.sweep={sweep(value)}
       />
       <p class="prompt" class.refused={@complaint is not none} role="status">
-        {@complaint else prompts.next_step(puzzle, @route)}
+        {@complaint else prompts.next_step(puzzle, @route, @hint)}
       </p>
       <div class="tools">
         <button disabled={@is_at_well} on.click={undo()}><Icon name={icons.undo_2}/>"Undo"</button>
@@ -111,6 +125,8 @@ pub view Game(edition: Edition, puzzle: Puzzle) {
         </button>
         if @outcome == :scoop {
           <button class="primary" on.click={@shows_finale = true}>"Read all about it"</button>
+        } else {
+          <button on.click={give_hint()}><Icon name={icons.ear}/>"Hint"</button>
         }
       </div>
     </section>

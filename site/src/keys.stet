@@ -2,7 +2,7 @@
 import widgets/shortcuts { Command }
 import ./village { Heading }
 
-pub type Order = walk(Heading) | undo | start_over
+pub type Order = walk(Heading) | undo | start_over | hint
 
 pub const commands: List<Command<Order>> = [
   Command { id: Order.walk(:north), label: "Walk up", keys: "up" },
@@ -11,4 +11,5 @@ pub const commands: List<Command<Order>> = [
   Command { id: Order.walk(:east), label: "Walk right", keys: "right" },
   Command { id: Order.undo, label: "Undo a step", keys: "backspace" },
   Command { id: Order.start_over, label: "Start over", keys: "r" },
+  Command { id: Order.hint, label: "Get a hint", keys: "h" },
 ]

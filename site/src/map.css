@@ -15,6 +15,8 @@ svg { display: block; width: 100%; }
 .route-edge { stroke-width: 14; }
 .route { stroke: var(--rumor); stroke-width: 10; }
 .route-flow { stroke: #ffe9c4; stroke-width: 4; stroke-dasharray: 0 16; animation: flow 0.9s linear infinite; }
+.hint-lane { stroke: #1f5fd0; stroke-width: 10; stroke-dasharray: 0 16; animation: flow 0.5s linear infinite; }
+.hint-ring { stroke: #1f5fd0; stroke-width: 4; fill: #1f5fd022; }
 
 .house { cursor: pointer; }
 .house.lit { --window: #ffd23f; }

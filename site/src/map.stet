@@ -2,13 +2,22 @@
 import ./art/buildings { GazetteOffice, House, Newspaper, Scenery, Well }
 import ./art/portraits { Bust }
 import ./chart { Chart, Point }
+import ./prompts { spot_name }
 import ./route { Route }
+import ./search { Hint }
 import ./village { Spot, Village }
 
 // The pointer that's drawing, and where it was last seen.
 pub data Drag { pointer: Int, at: Point }
 
-pub view VillageMap(route: Route, chart: Chart, edit drag: Drag?, on.tap: Spot, on.sweep: Spot) {
+pub view VillageMap(
+  route: Route,
+  chart: Chart,
+  hint: Hint?,
+  edit drag: Drag?,
+  on.tap: Spot,
+  on.sweep: Spot,
+) {
   live spots = route.village.spots()
   live open_steps = route.open_steps()
 
@@ -61,6 +70,10 @@ pub view VillageMap(route: Route, chart: Chart, edit drag: Drag?, on.tap: Spot, 
       <path class="route-edge" d={chart.path(route.spots)}/>
       <path class="route" d={chart.path(route.spots)}/>
       <path class="route-flow" d={chart.path(route.spots)}/>
+      if hint is some(step) {
+        <path class="hint-lane" d={chart.path([step.from, step.to])}/>
+        <circle class="hint-ring" r="44" transform="translate({chart.point(step.to).pair()})"/>
+      }
       for spot in @spots key (spot.column, spot.row) {
         <g transform="translate({chart.point(spot).pair()})">
           <Corner route={route} spot={spot} is_open={@open_steps.has(spot)}/>
@@ -84,13 +97,6 @@ pub view VillageMap(route: Route, chart: Chart, edit drag: Drag?, on.tap: Spot, 
       ></button>
     }
   </div>
-}
-
-pub fn spot_name(village: Village, spot: Spot) -> Text {
-  if spot == village.well { return "the well" }
-  if spot == village.last_door { return "the Gazette" }
-  if village.doorsteps.get(spot) is some(villager) { return "the {villager.title}" }
-  "corner {Char(u8(spot.column) + 'A')}{spot.row + 1}"
 }
 
 view Lanes(village: Village, chart: Chart) {

@@ -96,3 +96,17 @@ test "the keys walk, undo and start over" {
   tab.press_in("corner B2", "enter")
   expect drawn(tab) == "A2 B2"
 }
+
+test "a hint is drawn where its words say, and goes with the next move" {
+  tab = open_tab("/?village=tale-2")
+  tab.click("Hint")
+  expect prompt(tab) == "Psst! Follow the blue dots to corner A2."
+  for key in ["down", "right", "h"] { tab.press(key) }
+  expect prompt(tab)
+    == "Psst! This line can't win. Go back to corner A2, and follow the blue dots to the Baker."
+  lane = tab.attribute(css(".hint-lane"), "d") else panic("no hint is drawn")
+  expect lane.starts_with("M{at(0, 1).pair()}") and lane.ends_with(at(0, 2).pair())
+  expect drawn(tab) == "A1 A2 B2"
+  tab.press("left")
+  expect tab.count(css(".hint-lane")) == 0
+}

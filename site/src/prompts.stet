@@ -1,7 +1,8 @@
 // What the line under the map says.
 import ./puzzle { Puzzle, rumor }
 import ./route { Refusal, Route }
-import ./search { can_arrive }
+import ./search { Hint, can_arrive }
+import ./village { Spot, Village }
 import ./wording { sentence }
 
 pub const no_clear_way = "Your own line or someone's door is in the way."
@@ -12,7 +13,21 @@ pub table explain(refusal: Refusal) -> Str {
   :already_arrived => "The Gazette is the last door. Back up to try another way."
 }
 
-pub fn next_step(puzzle: Puzzle, route: Route) -> Text {
+pub fn spot_name(village: Village, spot: Spot) -> Text {
+  if spot == village.well { return "the well" }
+  if spot == village.last_door { return "the Gazette" }
+  if village.doorsteps.get(spot) is some(villager) { return "the {villager.title}" }
+  "corner {Char(u8(spot.column) + 'A')}{spot.row + 1}"
+}
+
+fn whisper(hint: Hint, route: Route) -> Text {
+  (from, to) = (spot_name(route.village, hint.from), spot_name(route.village, hint.to))
+  if hint.from == route.tip() { return "Psst! Follow the blue dots to {to}." }
+  "Psst! This line can't win. Go back to {from}, and follow the blue dots to {to}."
+}
+
+pub fn next_step(puzzle: Puzzle, route: Route, hint: Hint?) -> Text {
+  if hint is some(step) { return whisper(step, route) }
   story = rumor(puzzle.fact, route)
   match puzzle.outcome(route) {
     :scoop => "Scoop! The Gazette printed your headline, word for word."
