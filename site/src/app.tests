@@ -107,3 +107,33 @@ test "the cards state each habit, and follow the rumor" {
   expect tab.texts(css(".crib mark")) == ["goose"]
   expect tab.texts(css(".cast .told b")) == ["The Twins"]
 }
+
+test "the help keeps the keys to itself" {
+  tab = open_tab("/")
+  tab.click("How to play")
+  tab.press("right")
+  tab.click("Got it")
+  expect tab.count(css("dialog")) == 0 and tab.is_disabled("Undo")
+}
+
+test "on a phone the village stands upright, and the arrows still go the way they point" {
+  tab = open_tab("/")
+  tab.resize(360, 740)
+  for key in ["down", "down"] { tab.press(key) }
+  expect rumor(tab) == "One vicar carried two geese at the market"
+  expect tab.bounding_box("the Twins").y > tab.bounding_box("the well").y + 100.0
+}
+
+test "the longest story fits a phone, and doesn't move the map" {
+  tab = open_tab("/?village=tale-10")
+  tab.resize(360, 740)
+  before = tab.bounding_box(css(".map"))
+  for key in "left left down down down right right up left up right right down down".words() {
+    tab.press(key)
+  }
+
+  tab.press("down")
+  expect rumor(tab) == "Six tipsy moose in top hats married two kings on the moon"
+  expect tab.bounding_box(css(".map")) == before
+  expect not tab.overflows_horizontally(css("html"))
+}

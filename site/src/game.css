@@ -46,3 +46,28 @@ h2 {
   color: var(--faint-ink);
   font: italic 18px var(--font-heading);
 }
+
+/* On a wide, low screen, the whole map stays in view. */
+@media (min-width: 1100px) {
+  .board { justify-self: center; width: 100%; max-width: max(560px, calc((100dvh - 230px) * 1.42)); }
+}
+
+/* Above the map, the rumor keeps one height, so that the map doesn't shift under a finger. */
+@media (max-width: 1099px) {
+  .game { grid-template: "wanted latest" "board board" "cast cast" "journey journey" / 2fr 3fr; gap: 12px 20px; }
+  .board { justify-self: center; width: 100%; max-width: max(560px, calc((100dvh - 320px) * 1.42)); }
+  .wanted { --headline-size: 16px; }
+  .wanted :global(.photo), .latest :global(.speaker i) { display: none; }
+  .latest { --speech-size: 15px; }
+  .latest :global(.panel) { display: grid; grid-template: 132px / minmax(0, 1fr) min(42%, 211px); }
+  .latest :global(figcaption) { grid-template-columns: 30px 1fr; gap: 6px; padding: 4px 6px 14px; }
+  .latest :global(.speech) { padding: 2px 6px; }
+  .latest :global(.scene) { align-self: center; }
+}
+
+@media (max-width: 600px) {
+  .game { grid-template: "wanted" "latest" "board" "cast" "journey" / minmax(0, 1fr); }
+  .wanted :global(.masthead) { display: none; }
+  .wanted :global(.front-page) { padding: 0 8px; rotate: none; }
+  .tools { gap: 8px 6px; }
+}

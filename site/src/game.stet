@@ -1,5 +1,6 @@
 // One puzzle, as it's being played.
 import icons { Icon }
+import viewport
 import widgets/shortcuts
 import ./cast { Cast }
 import ./chart { Chart }
@@ -7,6 +8,7 @@ import ./comic { FactPanel, RetellingPanel, Strip }
 import ./edition { Edition }
 import ./finale { Finale }
 import ./gazette { FrontPage }
+import ./help { Help }
 import ./keys
 import ./map { Drag, VillageMap }
 import ./moves { NoClearWay }
@@ -17,6 +19,8 @@ import ./route { Refusal, Route }
 import ./search { Hint }
 import ./village { Spot }
 
+const phone_width = 600
+
 pub view Game(edition: Edition, puzzle: Puzzle) {
   var route = Route(puzzle.village())
 
@@ -25,9 +29,10 @@ pub view Game(edition: Edition, puzzle: Puzzle) {
   var hint: Hint? = none
   var drag: Drag? = none
   var shows_finale = false
+  var shows_help = false
   var listener = shortcuts.Listener()
 
-  live chart = Chart(puzzle.village(), false)
+  live chart = Chart(puzzle.village(), viewport.width <= phone_width)
   live story = rumor(puzzle.fact, @route)
   live retellings = journey(puzzle.fact, @route)
   live outcome = puzzle.outcome(@route)
@@ -128,6 +133,7 @@ pub view Game(edition: Edition, puzzle: Puzzle) {
         } else {
           <button on.click={give_hint()}><Icon name={icons.ear}/>"Hint"</button>
         }
+        <button class="ghost" on.click={@shows_help = true}>"How to play"</button>
       </div>
     </section>
     <section class="cast">
@@ -149,6 +155,7 @@ pub view Game(edition: Edition, puzzle: Puzzle) {
         }
       </Strip>
     </section>
+    if @shows_help { <Help on.close={@shows_help = false}/> }
     if @shows_finale {
       <Finale
         edition={edition}

@@ -137,6 +137,7 @@ view Corner(route: Route, spot: Spot, is_open: Bool) {
       <text class="turn" x="-24" y="27.5">"{index + 1}"</text>
     }
   } else if not is_plain {
+    if spot == village.well and route.spots.size == 1 { <text class="start" y="-50">"Start"</text> }
     <g transform="scale(.58)">
       if spot == village.well { <Well/> } else { <Newspaper/> }
     </g>

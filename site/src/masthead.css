@@ -45,3 +45,10 @@ nav a.won::after {
 }
 
 .extras { display: flex; }
+
+@media (max-width: 900px) {
+  header { gap: 4px 0; margin-bottom: 10px; }
+  h1 { font-size: clamp(18px, 5vw, 28px); }
+  nav { order: 1; flex-basis: 100%; justify-content: space-between; }
+  .extras :global(button.ghost) { padding-inline: 6px; }
+}
