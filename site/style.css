@@ -19,12 +19,14 @@
 
 body { background: var(--paper); color: var(--ink); }
 
-button:not(.plain, .ghost), a.button {
+button:not(.plain, .ghost, [role]), a.button {
   border: 2px solid var(--ink);
   border-radius: 999px;
   box-shadow: 0 2px 0 var(--ink);
   font-weight: bold;
 }
+
+button:not(.plain, .ghost, .primary, [role]) { background: var(--sheet); }
 
 /* Every drawing has this outline, unless a shape sets its own. */
 .ink { fill: none; stroke: var(--ink); stroke-width: 2.5; stroke-linecap: round; stroke-linejoin: round; }

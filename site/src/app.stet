@@ -29,5 +29,6 @@ view Layout(children: view()) {
 }
 
 view Page() at "/" in Layout {
+  <title>"By the Time It Arrives · {@current.title()}"</title>
   <Game key={@current.id()} edition={@current} puzzle={@puzzle}/>
 }

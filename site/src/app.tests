@@ -108,6 +108,11 @@ test "the cards state each habit, and follow the rumor" {
   expect tab.texts(css(".cast .told b")) == ["The Twins"]
 }
 
+test "the page opens with its masthead in view" {
+  tab = open_tab("/?village=tale-10")
+  expect tab.bounding_box(css("h1")).y >= 0.0
+}
+
 test "the help keeps the keys to itself" {
   tab = open_tab("/")
   tab.click("How to play")

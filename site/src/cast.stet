@@ -26,7 +26,7 @@ view Crib(villager: Villager, story: Story) {
     :butler => <Chains chains={[Rank.all.map(it => "{it.name}")]} link="→" story={story}/>
     :matchmaker => <Chains chains={[Deed.all.map(it => "{it.name}")]} link="→" story={story}/>
     :poet => <Chains chains={rhyming_pairs()} link="⇄" story={story}/>
-    :grandpa => <Chains chains={misheard_pairs()} link="⇄" story={story}/>
+    :hermit => <Chains chains={misheard_pairs()} link="⇄" story={story}/>
     else => {}
   }
 }

@@ -26,14 +26,13 @@ figcaption {
 }
 
 .speaker { margin: 0; font: 14px/1.2 var(--font-heading); }
-.speaker b { display: block; font: bold 11px/1.5 var(--font-sans); letter-spacing: 0.07em; text-transform: uppercase; }
+.speaker b { display: block; font: bold 11px/1.5 var(--font-sans); text-transform: uppercase; }
 
 .speech {
   position: relative;
   grid-column: 1 / -1;
   align-self: stretch;
   align-content: center;
-  min-height: var(--speech-height, 0);
   margin: 0 0 -8px;
   padding: 7px 10px;
   border: 2px solid var(--ink);

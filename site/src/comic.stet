@@ -14,7 +14,7 @@ table catchphrase(villager: Villager) -> Str {
   :postman    => "And one more for you."
   :poet       => "It scans better thus."
   :hatter     => "Properly dressed, too."
-  :grandpa    => "Eh? They did WHAT?"
+  :hermit     => "Eh? They did WHAT?"
   :matchmaker => "There's more to it…"
   :butler     => "Persons of quality, sir."
   :landlady   => "Drink was involved."

@@ -18,7 +18,7 @@ header .all-told { color: var(--green); font-weight: bold; }
   --speech-size: 15px;
   width: calc(var(--per-row) * 246px);
   max-width: 100%;
-  margin: 14px auto 8px;
+  margin: 14px auto 18px;
 }
 
 .pages :global(.front-page) { animation: spin-in 0.8s ease-out; }

@@ -6,7 +6,6 @@
     "journey journey journey" auto
     / clamp(250px, 20%, 310px) minmax(0, 1fr) clamp(236px, 20%, 300px);
   gap: 16px 26px;
-  outline: none;
 }
 
 h2 {
@@ -20,7 +19,7 @@ h2 {
 .wanted { grid-area: wanted; --headline-size: 19px; }
 .latest { grid-area: latest; --speech-size: 18px; }
 .board { grid-area: board; }
-.board h2 { color: var(--ink); text-align: center; margin-bottom: 8px; }
+.board h2 { color: var(--ink); text-align: center; margin-bottom: 8px; outline: none; }
 .cast { grid-area: cast; }
 .journey { grid-area: journey; margin-top: 8px; padding-top: 14px; border-top: 4px double var(--ink); }
 .journey h2 { margin-bottom: 12px; text-align: center; }
@@ -62,7 +61,7 @@ h2 {
   .latest :global(.panel) { display: grid; grid-template: 132px / minmax(0, 1fr) min(42%, 211px); }
   .latest :global(figcaption) { grid-template-columns: 30px 1fr; gap: 6px; padding: 4px 6px 14px; }
   .latest :global(.speech) { padding: 2px 6px; }
-  .latest :global(.scene) { align-self: center; }
+  .latest :global(.scene) { align-self: center; width: calc(100% - 6px); border-radius: 8px; }
 }
 
 @media (max-width: 600px) {

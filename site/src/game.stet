@@ -89,11 +89,8 @@ pub view Game(edition: Edition, puzzle: Puzzle) {
     }
   }
 
-  // It takes the focus from the link that led here, so that the arrow keys work at once.
   <div
     class="game"
-    tabindex="-1"
-    autofocus
     on.keydown={if @listener.press(event, keys.commands) is some(order) { obey(order) }}
   >
     <section class="wanted">
@@ -111,7 +108,8 @@ pub view Game(edition: Edition, puzzle: Puzzle) {
       </div>
     </section>
     <section class="board">
-      <h2>{edition.title()}</h2>
+      // This takes the focus from the link that led here, so that the arrow keys work at once.
+      <h2 tabindex="-1" autofocus>{edition.title()}</h2>
       <VillageMap
         route={@route}
         chart={@chart}

@@ -15,7 +15,7 @@ pub spec fn makes_stated_change(villager: Villager, heard: Story, told: Story) -
     :postman => told.doers.count == heard.doers.count + 1
     :hatter => told.doers.has_hats
     :landlady => told.others.is_tipsy
-    :grandpa => told.deed == misheard(heard.deed)
+    :hermit => told.deed == misheard(heard.deed)
     :matchmaker => if heard.deed == :married {
       told.deed == :married
     } else {
@@ -43,7 +43,7 @@ pub spec fn leaves_the_rest_alone(villager: Villager, heard: Story, told: Story)
     and told.others.has_hats == others.has_hats
     and told.doers.is_tipsy == doers.is_tipsy
     and (told.others.is_tipsy == others.is_tipsy or villager == :landlady)
-    and (told.deed == heard.deed or villager is :grandpa | :matchmaker)
+    and (told.deed == heard.deed or villager is :hermit | :matchmaker)
     and (told.place == heard.place or villager is :sailor | :stargazer)
 }
 

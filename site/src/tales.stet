@@ -85,7 +85,7 @@ pub const all: List<Tale> = [
   Tale {
     title: "Speak Up, Dear",
     fact: Story(people(1, :mayor), :watched, animals(2, :fox), :market),
-    cast: [:grandpa, :matchmaker, :widow, :poet, :postman],
+    cast: [:hermit, :matchmaker, :widow, :poet, :postman],
     plan: """
       W-1-+-4-+
       | | | | |
@@ -98,7 +98,7 @@ pub const all: List<Tale> = [
   Tale {
     title: "Last Orders",
     fact: Story(people(1, :mayor), :missed, animals(2, :hog), :barn),
-    cast: [:landlady, :butler, :widow, :grandpa, :twins, :baker],
+    cast: [:landlady, :butler, :widow, :hermit, :twins, :baker],
     plan: """
       +-2-+-+-X
       | | | | |
@@ -128,7 +128,7 @@ pub const all: List<Tale> = [
   Tale {
     title: "All at Sea",
     fact: Story(people(1, :vicar), :carried, animals(2, :snail), :pond),
-    cast: [:sailor, :stargazer, :poet, :twins, :widow, :matchmaker, :grandpa],
+    cast: [:sailor, :stargazer, :poet, :twins, :widow, :matchmaker, :hermit],
     plan: """
       W-+-4-+-6
       | | | | |
@@ -143,7 +143,7 @@ pub const all: List<Tale> = [
   Tale {
     title: "Hold the Front Page",
     fact: Story(people(1, :mayor), :carried, animals(3, :hare), :market),
-    cast: [:baker, :widow, :twins, :poet, :hatter, :grandpa, :landlady, :stargazer, :butler],
+    cast: [:baker, :widow, :twins, :poet, :hatter, :hermit, :landlady, :stargazer, :butler],
     plan: """
       +-9-+-7-+
       | | | | |

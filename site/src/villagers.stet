@@ -10,7 +10,7 @@ pub table Villager | title: Str   | sign: Str       | habit: Str {
   postman          | "Postman"    | "1st number +1" | "Adds one to the first number."
   poet             | "Poet"       | "animals rhyme" | "Turns any animal into the one it rhymes with."
   hatter           | "Hatter"     | "hats on 1st"   | "Puts top hats on whoever is named first."
-  grandpa          | "Grandpa"    | "deed misheard" | "Mishears the first letter of the deed."
+  hermit           | "Hermit"     | "deed misheard" | "Mishears the first letter of the deed."
   matchmaker       | "Matchmaker" | "fonder deed"   | "Makes the deed one step fonder, up to marriage."
   butler           | "Butler"     | "people rise"   | "Promotes any person one rank, up to king."
   landlady         | "Landlady"   | "2nd is tipsy"  | "Swears whoever is named second was tipsy."
@@ -63,7 +63,7 @@ pub fn Villager.retell(self, heard: Story) -> Story {
     :postman => doers.count += 1
     :hatter => doers.has_hats = true
     :landlady => others.is_tipsy = true
-    :grandpa => deed = misheard(deed)
+    :hermit => deed = misheard(deed)
     :matchmaker => deed = Deed.all.get(Int(deed) + 1) else :married
     :sailor => place = :sea
     :stargazer => place = :moon

@@ -10,7 +10,7 @@ table retold(villager: Villager) -> Str {
   :postman    => "Two vicars watched three geese by the pond"
   :poet       => "One vicar watched three moose by the pond"
   :hatter     => "One vicar in a top hat watched three geese by the pond"
-  :grandpa    => "One vicar hatched three geese by the pond"
+  :hermit     => "One vicar hatched three geese by the pond"
   :matchmaker => "One vicar carried three geese by the pond"
   :butler     => "One mayor watched three geese by the pond"
   :landlady   => "One vicar watched three tipsy geese by the pond"
@@ -35,7 +35,7 @@ test "the poet's pairs rhyme" {
     == ["snail whale", "frog hog", "hare bear", "goose moose", "fox ox"]
 }
 
-test "Grandpa gets just the first letter wrong" {
+test "the hermit gets just the first letter wrong" {
   for deed in Deed.all {
     expect misheard(deed).name[0] != deed.name[0] and misheard(deed).name[1..] == deed.name[1..]
   }

@@ -56,7 +56,7 @@ view Market() {
     stroke-dasharray="14 26"
   />
   for x in [14, 118, 222] {
-    <g transform="translate({x} 52)">
+    <g transform="translate({x} 52)" opacity=".6">
       <path d="M4 20h4v30h68V20h4v52H4Z" fill="#d3b083"/>
       <path d="M16 46h56" stroke="#f0a958" stroke-width="10" stroke-dasharray="0 10.5"/>
       <path d="M0 24L8 0h68l8 24Z" fill="white"/>

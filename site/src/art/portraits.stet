@@ -9,7 +9,7 @@ pub table color_of(villager: Villager) -> Literal {
   :postman    => "#2f66a8"
   :poet       => "#96406f"
   :hatter     => "#1f7577"
-  :grandpa    => "#75603f"
+  :hermit     => "#75603f"
   :matchmaker => "#bb4468"
   :butler     => "#474c57"
   :landlady   => "#9c4128"
@@ -95,7 +95,7 @@ view Features(villager: Villager) {
       <path d="M-34-18q34 6 68 0q-4 9-34 9t-34-9Z" fill="#1f7577"/>
       <path d="M0 35l-13-7v14l26-14v14Z" fill="#f5c542"/>
     }
-    :grandpa => {
+    :hermit => {
       <path d="M-25 8Q-24 44 0 44T25 8Q12 16 0 9Q-12 16-25 8Z" fill="white"/>
       <path d="M-15-8l10-1M5-11l10 2" stroke="white" stroke-width="5"/>
       <path d="M-4 21h8"/>
