@@ -142,3 +142,11 @@ test "the longest story fits a phone, and doesn't move the map" {
   expect tab.bounding_box(css(".map")) == before
   expect not tab.overflows_horizontally(css("html"))
 }
+
+test "the sound stays off once it's been turned off" {
+  tab = open_tab("/")
+  expect tab.attribute("Sound", "aria-pressed") == "true"
+  tab.click("Sound")
+  tab.reload()
+  expect tab.attribute("Sound", "aria-pressed") == "false"
+}

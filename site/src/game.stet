@@ -17,6 +17,7 @@ import ./prompts
 import ./puzzle { Puzzle, journey, rumor }
 import ./route { Refusal, Route }
 import ./search { Hint }
+import ./sound
 import ./village { Spot }
 
 const phone_width = 600
@@ -38,11 +39,18 @@ pub view Game(edition: Edition, puzzle: Puzzle) {
   live outcome = puzzle.outcome(@route)
   live is_at_well = @route.spots.size == 1
 
+  task gossip {
+    restart on @retellings
+
+    if @retellings.last() is some(retelling) { sound.mutter(retelling.teller) }
+  }
+
   // A drag that only brushes the last door hasn't won yet.
   task celebrate {
     run while @outcome == :scoop and @drag is none
 
     progress.record_win(edition)
+    sound.fanfare()
     await sleep(600ms)
     @shows_finale = true
   }
@@ -132,6 +140,14 @@ pub view Game(edition: Edition, puzzle: Puzzle) {
           <button on.click={give_hint()}><Icon name={icons.ear}/>"Hint"</button>
         }
         <button class="ghost" on.click={@shows_help = true}>"How to play"</button>
+        <button
+          class="ghost icon"
+          aria-label="Sound"
+          aria-pressed={sound.is_on}
+          on.click={sound.toggle()}
+        >
+          <Icon name={if sound.is_on { icons.volume_2 } else { icons.volume_x }}/>
+        </button>
       </div>
     </section>
     <section class="cast">
