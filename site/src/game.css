@@ -33,7 +33,6 @@ h2 {
 }
 
 .prompt.refused { color: var(--red); font-weight: bold; }
-.tools { display: flex; flex-wrap: wrap; justify-content: center; gap: 10px; }
 
 .unfinished {
   display: grid;
@@ -68,5 +67,4 @@ h2 {
   .game { grid-template: "wanted" "latest" "board" "cast" "journey" / minmax(0, 1fr); }
   .wanted :global(.masthead) { display: none; }
   .wanted :global(.front-page) { padding: 0 8px; rotate: none; }
-  .tools { gap: 8px 6px; }
 }

@@ -1,5 +1,4 @@
 // One puzzle, as it's being played.
-import icons { Icon }
 import viewport
 import widgets/shortcuts
 import ./cast { Cast }
@@ -8,16 +7,17 @@ import ./comic { FactPanel, RetellingPanel, Strip }
 import ./edition { Edition }
 import ./finale { Finale }
 import ./gazette { FrontPage }
-import ./help { Help }
 import ./keys
 import ./map { Drag, VillageMap }
 import ./moves { NoClearWay }
 import ./progress
 import ./prompts
-import ./puzzle { Puzzle, journey, rumor }
+import ./puzzle { Puzzle, Retelling, journey, rumor }
 import ./route { Refusal, Route }
 import ./search { Hint }
 import ./sound
+import ./story { Story }
+import ./tools { Tools }
 import ./village { Spot }
 
 const phone_width = 600
@@ -30,14 +30,12 @@ pub view Game(edition: Edition, puzzle: Puzzle) {
   var hint: Hint? = none
   var drag: Drag? = none
   var shows_finale = false
-  var shows_help = false
   var listener = shortcuts.Listener()
 
   live chart = Chart(puzzle.village(), viewport.width <= phone_width)
   live story = rumor(puzzle.fact, @route)
   live retellings = journey(puzzle.fact, @route)
-  live outcome = puzzle.outcome(@route)
-  live is_at_well = @route.spots.size == 1
+  live has_won = puzzle.outcome(@route) == :scoop
 
   task gossip {
     restart on @retellings
@@ -47,7 +45,7 @@ pub view Game(edition: Edition, puzzle: Puzzle) {
 
   // A drag that only brushes the last door hasn't won yet.
   task celebrate {
-    run while @outcome == :scoop and @drag is none
+    run while @has_won and @drag is none
 
     progress.record_win(edition)
     sound.fanfare()
@@ -75,8 +73,6 @@ pub view Game(edition: Edition, puzzle: Puzzle) {
     }
   }
 
-  fn undo() { tap(@route.spots[max(0, @route.spots.size - 2)]) }
-
   fn slide(spot: Spot) {
     clear_advice()
     moves.slide(edit @route, spot) catch refusal { @complaint = prompts.explain(refusal) }
@@ -92,7 +88,7 @@ pub view Game(edition: Edition, puzzle: Puzzle) {
     match order {
       :walk(heading) => slide(@chart.beside(@route.tip(), heading))
       :hint => give_hint()
-      :undo => undo()
+      :undo => tap(@route.spots[max(0, @route.spots.size - 2)])
       :start_over => tap(@route.village.well)
     }
   }
@@ -107,13 +103,7 @@ pub view Game(edition: Edition, puzzle: Puzzle) {
     </section>
     <section class="latest">
       <h2>"The rumor so far"</h2>
-      <div aria-live="polite">
-        if @retellings.last() is some(retelling) {
-          <RetellingPanel key={@retellings.size} retelling={retelling} number={@retellings.size}/>
-        } else {
-          <FactPanel fact={puzzle.fact}/>
-        }
-      </div>
+      <LatestPanel fact={puzzle.fact} retellings={@retellings}/>
     </section>
     <section class="board">
       // This takes the focus from the link that led here, so that the arrow keys work at once.
@@ -129,26 +119,12 @@ pub view Game(edition: Edition, puzzle: Puzzle) {
       <p class="prompt" class.refused={@complaint is not none} role="status">
         {@complaint else prompts.next_step(puzzle, @route, @hint)}
       </p>
-      <div class="tools">
-        <button disabled={@is_at_well} on.click={undo()}><Icon name={icons.undo_2}/>"Undo"</button>
-        <button disabled={@is_at_well} on.click={tap(@route.village.well)}>
-          <Icon name={icons.rotate_ccw}/>"Start over"
-        </button>
-        if @outcome == :scoop {
-          <button class="primary" on.click={@shows_finale = true}>"Read all about it"</button>
-        } else {
-          <button on.click={give_hint()}><Icon name={icons.ear}/>"Hint"</button>
-        }
-        <button class="ghost" on.click={@shows_help = true}>"How to play"</button>
-        <button
-          class="ghost icon"
-          aria-label="Sound"
-          aria-pressed={sound.is_on}
-          on.click={sound.toggle()}
-        >
-          <Icon name={if sound.is_on { icons.volume_2 } else { icons.volume_x }}/>
-        </button>
-      </div>
+      <Tools
+        is_at_well={@route.spots.size == 1}
+        has_won={@has_won}
+        on.order={obey(value)}
+        on.read={@shows_finale = true}
+      />
     </section>
     <section class="cast">
       <h2>"Who lives here"</h2>
@@ -160,16 +136,8 @@ pub view Game(edition: Edition, puzzle: Puzzle) {
     </section>
     <section class="journey">
       <h2>"How it got about"</h2>
-      <Strip fact={puzzle.fact} retellings={@retellings}>
-        if @outcome == :on_its_way {
-          <p class="unfinished">"To be continued…"</p>
-        } else {
-          stamp = if @outcome == :scoop { "Scoop!" } else { "Misprint" }
-          <FrontPage headline={@story} compared={puzzle.headline} stamp={stamp}/>
-        }
-      </Strip>
+      <StripSoFar puzzle={puzzle} route={@route}/>
     </section>
-    if @shows_help { <Help on.close={@shows_help = false}/> }
     if @shows_finale {
       <Finale
         edition={edition}
@@ -179,4 +147,27 @@ pub view Game(edition: Edition, puzzle: Puzzle) {
       />
     }
   </div>
+}
+
+view LatestPanel(fact: Story, retellings: [Retelling]) {
+  <div aria-live="polite">
+    if retellings.last() is some(retelling) {
+      <RetellingPanel key={retellings.size} retelling={retelling} number={retellings.size}/>
+    } else {
+      <FactPanel fact={fact}/>
+    }
+  </div>
+}
+
+view StripSoFar(puzzle: Puzzle, route: Route) {
+  outcome = puzzle.outcome(route)
+
+  <Strip fact={puzzle.fact} retellings={journey(puzzle.fact, route)}>
+    if outcome == :on_its_way {
+      <p class="unfinished">"To be continued…"</p>
+    } else {
+      stamp = if outcome == :scoop { "Scoop!" } else { "Misprint" }
+      <FrontPage headline={rumor(puzzle.fact, route)} compared={puzzle.headline} stamp={stamp}/>
+    }
+  </Strip>
 }
