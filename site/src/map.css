@@ -24,7 +24,7 @@ svg { display: block; width: 100%; }
 .tip { stroke: none; fill: var(--rumor); opacity: 0.35; animation: pulse 1s ease-in-out infinite alternate; }
 .dot { fill: var(--red); }
 .turn { fill: white; font: bold 16px var(--font-sans); }
-.map .start { fill: var(--red); stroke: var(--sheet); stroke-width: 7; paint-order: stroke; font: italic 900 26px var(--font-heading); }
+.map .label { fill: var(--red); stroke: var(--sheet); stroke-width: 7; paint-order: stroke; font: italic 900 26px var(--font-heading); }
 .teller.told { animation: gasp 0.45s ease-out; }
 
 /* These lie unseen over the corners. A finger on one draws, and a finger elsewhere scrolls. */

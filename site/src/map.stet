@@ -2,7 +2,7 @@
 import ./art/buildings { GazetteOffice, House, Newspaper, Scenery, Well }
 import ./art/portraits { Bust }
 import ./chart { Chart, Point }
-import ./prompts { spot_name }
+import ./prompts { grid_name, spot_name }
 import ./route { Route }
 import ./search { Hint }
 import ./village { Spot, Village }
@@ -77,6 +77,9 @@ pub view VillageMap(
       for spot in @spots key (spot.column, spot.row) {
         <g transform="translate({chart.point(spot).pair()})">
           <Corner route={route} spot={spot} is_open={@open_steps.has(spot)}/>
+          if (hint?.from == spot or hint?.to == spot) and route.village.is_plain_corner(spot) {
+            <text class="label" y="9">{grid_name(spot)}</text>
+          }
         </g>
       }
     </svg>
@@ -122,7 +125,7 @@ view Plot(route: Route, spot: Spot, on.knock) {
 view Corner(route: Route, spot: Spot, is_open: Bool) {
   village = route.village
   resident = village.doorsteps.get(spot)
-  is_plain = resident is none and spot != village.well and spot != village.last_door
+  is_plain = village.is_plain_corner(spot)
   radius = if is_plain { 17 } else { 38 }
 
   if is_open { <circle class="open" r={radius}/> }
@@ -137,7 +140,7 @@ view Corner(route: Route, spot: Spot, is_open: Bool) {
       <text class="turn" x="-24" y="27.5">"{index + 1}"</text>
     }
   } else if not is_plain {
-    if spot == village.well and route.spots.size == 1 { <text class="start" y="-50">"Start"</text> }
+    if spot == village.well and route.spots.size == 1 { <text class="label" y="-50">"Start"</text> }
     <g transform="scale(.58)">
       if spot == village.well { <Well/> } else { <Newspaper/> }
     </g>

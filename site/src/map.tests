@@ -106,7 +106,7 @@ test "a hint is drawn where its words say, and goes with the next move" {
     == "Psst! This line can't win. Go back to corner A2, and follow the blue dots to the Baker."
   lane = tab.attribute(css(".hint-lane"), "d") else panic("no hint is drawn")
   expect lane.starts_with("M{at(0, 1).pair()}") and lane.ends_with(at(0, 2).pair())
-  expect drawn(tab) == "A1 A2 B2"
+  expect drawn(tab) == "A1 A2 B2" and tab.texts(css(".map .label")) == ["A2"]
   tab.press("left")
   expect tab.count(css(".hint-lane")) == 0
 }

@@ -2,8 +2,9 @@
 import ./puzzle { Puzzle, rumor }
 import ./route { Refusal, Route }
 import ./search { Hint, can_arrive }
+import ./story { Story }
 import ./village { Spot, Village }
-import ./wording { sentence }
+import ./wording { phrases, sentence }
 
 pub const no_clear_way = "Your own line or someone's door is in the way."
 
@@ -17,8 +18,10 @@ pub fn spot_name(village: Village, spot: Spot) -> Text {
   if spot == village.well { return "the well" }
   if spot == village.last_door { return "the Gazette" }
   if village.doorsteps.get(spot) is some(villager) { return "the {villager.title}" }
-  "corner {Char(u8(spot.column) + 'A')}{spot.row + 1}"
+  "corner {grid_name(spot)}"
 }
+
+pub fn grid_name(spot: Spot) -> Text { "{Char(u8(spot.column) + 'A')}{spot.row + 1}" }
 
 fn whisper(hint: Hint, route: Route) -> Text {
   (from, to) = (spot_name(route.village, hint.from), spot_name(route.village, hint.to))
@@ -32,20 +35,22 @@ pub fn next_step(puzzle: Puzzle, route: Route, hint: Hint?) -> Text {
   match puzzle.outcome(route) {
     :scoop => "Scoop! The Gazette printed your headline, word for word."
     :misprint => "Misprint! They ran “{sentence(story)}.” Tap your line to back up."
-    :on_its_way => {
-      if route.spots.size == 1 {
-        return "Drag or tap a route from the well to the Gazette. Everyone you pass retells the story."
-      }
-
-      if not can_arrive(route) {
-        return "Your line has cut you off from the Gazette. Tap it to back up."
-      }
-
-      if story == puzzle.headline {
-        return "That's the story! Now get it to the Gazette unspoiled."
-      }
-
-      "The headline's red words are still missing from the rumor."
-    }
+    :on_its_way if route.spots.size == 1 =>
+      "Drag or tap a route from the well to the Gazette. Everyone you pass retells the story."
+    :on_its_way if not can_arrive(route) =>
+      "Your line has cut you off from the Gazette. Tap it to back up."
+    :on_its_way => compare(story, puzzle.headline)
   }
+}
+
+fn compare(story: Story, headline: Story) -> Text {
+  if phrases(headline, story).any(phrase => phrase.differs) {
+    return "The headline's red words are still missing from the rumor."
+  }
+
+  if phrases(story, headline).first_where(phrase => phrase.differs) is some(extra) {
+    return "So close! But the rumor has picked up an extra “{extra.text}.”"
+  }
+
+  "That's the story! Now get it to the Gazette unspoiled."
 }

@@ -41,6 +41,10 @@ pub fn Village.has_lane(self, from: Spot, to: Spot) -> Bool {
     and (@lanes.has(Lane { from, to }) or @lanes.has(Lane { from: to, to: from }))
 }
 
+pub fn Village.is_plain_corner(self, spot: Spot) -> Bool {
+  not @doorsteps.has(spot) and spot != @well and spot != @last_door
+}
+
 pub fn Village.neighbors(self, spot: Spot) -> List<Spot> {
   Heading.all.map(heading => spot.toward(heading)).filter(next => @has_lane(spot, next))
 }
