@@ -8,6 +8,7 @@
   --ink: #2e241d;
   --faint-ink: #6a5a4a;
   --paper: #f7eed8;
+  --accent: #ecdfbd;
   --sheet: #fffcf3;
   --shade: #2e241d26;
   --red: #b92b21;
@@ -19,14 +20,17 @@
 
 body { background: var(--paper); color: var(--ink); }
 
-button:not(.plain, .ghost, [role]), a.button {
+dialog { border: 2.5px solid var(--ink); background: var(--paper); color: var(--ink); }
+dialog h2 { color: var(--red); font: italic 900 28px/1.1 var(--font-heading); }
+
+main button:not(.plain, .ghost), a.button {
   border: 2px solid var(--ink);
   border-radius: 999px;
   box-shadow: 0 2px 0 var(--ink);
   font-weight: bold;
 }
 
-button:not(.plain, .ghost, .primary, [role]) { background: var(--sheet); }
+main button:not(.plain, .ghost, .primary) { background: var(--sheet); }
 
 /* Every drawing has this outline, unless a shape sets its own. */
 .ink { fill: none; stroke: var(--ink); stroke-width: 2.5; stroke-linecap: round; stroke-linejoin: round; }
@@ -34,4 +38,10 @@ button:not(.plain, .ghost, .primary, [role]) { background: var(--sheet); }
 
 @media (prefers-reduced-motion: reduce) {
   * { animation: none !important; }
+}
+
+/* The comic is printed by itself, without the game behind it. */
+@media print {
+  body { background: white; }
+  .page:has(.finale) > header, .game:has(.finale) > section { display: none; }
 }

@@ -4,13 +4,10 @@
   max-height: calc(100dvh - 20px);
   padding: 16px 20px 0;
   overflow-x: hidden;
-  border: 2.5px solid var(--ink);
-  background: var(--paper);
-  color: var(--ink);
 }
 
 header { display: block; margin: 0; text-align: center; }
-h2 { margin: 0; color: var(--red); font: italic 900 36px/1.1 var(--font-heading); }
+h2 { margin: 0; font-size: 36px; }
 header p { margin: 2px 0 0; font: 16px/1.3 var(--font-heading); }
 header .all-told { color: var(--green); font-weight: bold; }
 

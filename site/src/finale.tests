@@ -52,3 +52,10 @@ test "a dare has both ends of the story, and a link" {
   expect dare.lines()[1] == "It arrived as “Four geese carried two vicars at the market.”"
   expect dare.ends_with("/?village=tale-1")
 }
+
+test "only the comic is printed" {
+  tab = win_first_tale()
+  wait(1s)
+  tab.set_printing(true)
+  expect tab.bounding_boxes(css(".panel")).size == 4
+}

@@ -50,6 +50,10 @@ h2 {
   .board { justify-self: center; width: 100%; max-width: max(560px, calc((100dvh - 230px) * 1.42)); }
 }
 
+@media (min-width: 1100px) and (max-height: 699px) {
+  .wanted :global(.photo) { display: none; }
+}
+
 /* Above the map, the rumor keeps one height, so that the map doesn't shift under a finger. */
 @media (max-width: 1099px) {
   .game { grid-template: "wanted latest" "board board" "cast cast" "journey journey" / 2fr 3fr; gap: 12px 20px; }

@@ -39,13 +39,6 @@ view Carrying(story: Story) {
   plank = F64(ground) - size * F64(hat_height - build.crown.1)
   half_width = max(76.0, spacing * F64(count) / 2.0 + 6.0)
 
-  <g class="doers">
-    for i in 0..count {
-      <g transform="translate({160.0 + spacing * from_middle(i, count)} {ground + 6}) scale({size})">
-        <Figure party={story.doers}/>
-      </g>
-    }
-  </g>
   <rect
     x={160.0 - half_width}
     y={plank - 2.0}
@@ -55,6 +48,13 @@ view Carrying(story: Story) {
     fill="#c9975b"
     stroke-width="2"
   />
+  <g class="doers">
+    for i in 0..count {
+      <g transform="translate({160.0 + spacing * from_middle(i, count)} {ground + 6}) scale({size})">
+        <Figure party={story.doers}/>
+      </g>
+    }
+  </g>
   <g class="others" transform="translate(160 {plank - 2.0}) scale({min(1.0, plank / 140.0)})">
     <Crowd party={story.others}/>
   </g>
