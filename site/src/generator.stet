@@ -5,7 +5,7 @@ import ./puzzle { Puzzle, rumor }
 import ./route { Route }
 import ./search { each_ending }
 import ./story { Deed, Place, Rank, Species, Story, animals, people }
-import ./village { Heading, Lane, Spot, Village }
+import ./village { Lane, Spot, Village }
 import ./villagers { Villager }
 import ./wording { phrases }
 
@@ -62,7 +62,7 @@ fn lay_out(edit rng: Rng, scale: Scale, cast: [Villager]) -> Village {
     if leaves_no_dead_end { village.lanes.swap_remove(lane) }
   }
 
-  vacant = village.spots().filter(spot => spot != village.well and spot != village.last_door)
+  vacant = village.spots().filter(spot => village.is_plain_corner(spot))
   for i, spot in rng.sample(vacant, cast.size) { village.doorsteps[spot] = cast[i] }
   village
 }

@@ -36,8 +36,15 @@ pub fn journey(fact: Story, route: Route) -> List<Retelling> {
       and result[i].told == result[i].teller.retell(result[i].heard)
   }
 
+  // The strip ends with the very story that's judged.
+  claim (result.last()?.told else fact) == story_after(fact, route.village, route.spots)
+
   var retellings = List<Retelling>()
-  for teller in route.tellers() {
+  for at, spot in route.spots {
+    invariant (retellings.last()?.told else fact)
+      == story_after(fact, route.village, route.spots[..at])
+
+    teller = route.village.doorsteps.get(spot) else continue
     heard = retellings.last()?.told else fact
     retellings.push(Retelling { teller, heard, told: teller.retell(heard) })
   }
