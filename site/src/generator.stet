@@ -105,7 +105,8 @@ fn best_route(village: Village, fact: Story, scale: Scale) -> Route? {
   fair = candidates(village, fact)
     .values()
     .filter(it => scale.must_visit <= it.visits < scale.houses and wildness(fact, it.route) >= 3)
-  fair.max_by(it => 2 * wildness(fact, it.route) - it.route_count).map(it => it.route)
+  best = try fair.max_by(it => 2 * wildness(fact, it.route) - it.route_count)
+  best.route
 }
 
 fn wildness(fact: Story, route: Route) -> Int {

@@ -112,11 +112,13 @@ view Lanes(village: Village, chart: Chart) {
 // The land beside a corner.
 view Plot(route: Route, spot: Spot, on.knock) {
   if route.village.doorsteps.get(spot) is some(villager) {
-    <g class="house" class.lit={route.spots.has(spot)} on.click={on.knock()}>
+    <g class="house" role="presentation" class.lit={route.spots.has(spot)} on.click={on.knock()}>
       <House villager={villager}/>
     </g>
   } else if spot == route.village.last_door {
-    <g class="house" class.lit={route.has_arrived()} on.click={on.knock()}><GazetteOffice/></g>
+    <g class="house" role="presentation" class.lit={route.has_arrived()} on.click={on.knock()}>
+      <GazetteOffice/>
+    </g>
   } else {
     <Scenery kind={3 * spot.column + 5 * spot.row + route.village.lanes.size}/>
   }

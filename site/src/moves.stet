@@ -20,7 +20,7 @@ pub fn tap(edit route: Route, target: Spot) {
 // A way that would cut the player off from the last door is only taken if there's no other.
 fn extended(route: Route, target: Spot) -> Route? {
   var ways = Deque<Route>(), dead_end: Route? = none
-  ways.push_back(route)
+  ways.push_back(copy route)
   while ways.pop_front() is some(way) {
     for next in way.open_steps() {
       var longer = copy way
