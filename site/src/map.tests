@@ -1,4 +1,4 @@
-import test_tabs { BrowserTab, css, open_tab }
+import test_tabs { BrowserTab, css, open_tab, wait }
 import ./app { prompt, rumor }
 
 with test_tabs
@@ -109,4 +109,14 @@ test "a hint is drawn where its words say, and goes with the next move" {
   expect drawn(tab) == "A1 A2 B2" and tab.texts(css(".map .label")) == ["A2"]
   tab.press("left")
   expect tab.count(css(".hint-lane")) == 0
+}
+
+test "a winning drag may overshoot, and is celebrated only when it's let go" {
+  tab = start_drag()
+  move_to(tab, [(0, 0), (1, 0), (1, 2), (2, 2), (2, 1), (3, 1), (3, 0)])
+  wait(1s)
+  expect prompt(tab).starts_with("Scoop!") and tab.count(css("dialog")) == 0
+  tab.pointer_up()
+  wait(1s)
+  expect tab.count(css("dialog")) == 1
 }
