@@ -8,7 +8,6 @@
   --ink: #2e241d;
   --faint-ink: #6a5a4a;
   --paper: #f7eed8;
-  --accent: #fbe9b4;
   --sheet: #fffcf3;
   --shade: #2e241d26;
   --red: #b92b21;
