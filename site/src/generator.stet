@@ -1,5 +1,5 @@
 // Makes up a village, a dull fact and a headline from a seed. Links carry only the seed, so a
-// change here changes the villages that people have shared.
+// change here changes the villages that people have shared. edition.tests pins them.
 import random { Rng }
 import ./puzzle { Puzzle, rumor }
 import ./route { Route }

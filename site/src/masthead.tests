@@ -1,4 +1,4 @@
-import test_tabs { BrowserTab, css, open_tab, role, wait }
+import test_tabs { BrowserTab, css, open_blank_tab, open_tab, role, wait }
 import ./app { rumor, walk }
 
 with test_tabs
@@ -30,6 +30,29 @@ test "a random village's address gives a friend the same puzzle" {
   expect tab.count(css(".cast li")) == 8
   friend = open_tab(tab.address(), browser: "friend")
   expect friend.texts(css(".game")) == tab.texts(css(".game"))
+}
+
+// edition.tests pins these in native code, but players run the page's JavaScript.
+test "a shared link opens its own puzzle in the browser, however large its seed" {
+  (id, headline) = each(
+    ("daily-2027-01-08", "Two bears in top hats hatched six geese by the pond"),
+    ("hamlet-0", "Three bears carried three mayors by the pond"),
+    ("village-424242", "Three mayors in top hats hatched two tipsy hogs behind the barn"),
+    ("town-999999", "Nine mega-whales kissed two farmers at sea"),
+    ("town-9223372036854775807", "Four tipsy hares kissed one mayor at sea"),
+    ("hamlet--9223372036854775808", "Four frogs carried one vicar at sea"),
+  )
+  expect open_tab("/?village={id}").texts(css(".wanted .headline")) == [headline]
+}
+
+// A test's clock starts just after 09:00 UTC on 2027-03-01.
+test "the daily village is the one for the player's own date" {
+  (zone, date) = each(("Europe/London", "2027-03-01"), ("Pacific/Honolulu", "2027-02-28"))
+  tab = open_blank_tab()
+  tab.set_time_zone(zone)
+  tab.visit("/")
+  tab.click("Daily")
+  expect tab.address() == "/?village=daily-{date}"
 }
 
 test "the daily village changes overnight, even in a tab that stayed open" {
