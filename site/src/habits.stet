@@ -1,7 +1,23 @@
 // What each villager's stated habit means, for the prover. This is kept apart from the code in
 // villagers.stet that it judges, so that one slip can't change both.
-import ./story { Animal, Creature, Party, Story }
-import ./villagers { Villager, misheard, rhyme }
+import ./story { Deed, Party, Rank, Species, Story }
+import ./villagers { Villager }
+
+// These are the lists on the cards. They're written out again, so that the proofs don't rest on
+// the code's tables, or on the order in which story.stet declares its words.
+const by_size: List<Species> = [:snail, :frog, :hare, :goose, :fox, :hog, :bear, :moose, :ox, :whale]
+const by_rank: List<Rank> = [:farmer, :vicar, :mayor, :king]
+const by_fondness: List<Deed> = [
+  :pickled, :mugged, :missed, :watched, :carried, :tickled, :hatched, :hugged, :kissed, :married,
+]
+
+const rhymes: List<(Species, Species)> = [
+  (:snail, :whale), (:frog, :hog), (:hare, :bear), (:goose, :moose), (:fox, :ox),
+]
+
+const mishearings: List<(Deed, Deed)> = [
+  (:pickled, :tickled), (:mugged, :hugged), (:missed, :kissed), (:watched, :hatched), (:carried, :married),
+]
 
 pub spec fn makes_stated_change(villager: Villager, heard: Story, told: Story) -> Bool {
   match villager {
@@ -15,11 +31,11 @@ pub spec fn makes_stated_change(villager: Villager, heard: Story, told: Story) -
     :postman => told.doers.count == heard.doers.count + 1
     :hatter => told.doers.has_hats
     :landlady => told.others.is_tipsy
-    :hermit => told.deed == misheard(heard.deed)
+    :hermit => are_paired(mishearings, heard.deed, told.deed)
     :matchmaker => if heard.deed == :married {
       told.deed == :married
     } else {
-      Int(told.deed) == Int(heard.deed) + 1
+      comes_next(by_fondness, heard.deed, told.deed)
     }
     :sailor => told.place == :sea
     :stargazer => told.place == :moon
@@ -52,7 +68,7 @@ spec fn has_grown(before: Party, after: Party) -> Bool {
     (:animal(small), :animal(big)) => if small.species == :whale {
       big.species == :whale and big.megas == small.megas + 1
     } else {
-      Int(big.species) == Int(small.species) + 1 and big.megas == small.megas
+      comes_next(by_size, small.species, big.species) and big.megas == small.megas
     }
     (:person(rank), :person(same)) => rank == same
     else => false
@@ -62,7 +78,7 @@ spec fn has_grown(before: Party, after: Party) -> Bool {
 spec fn has_rhymed(before: Party, after: Party) -> Bool {
   match (before.creature, after.creature) {
     (:animal(first), :animal(second)) =>
-      second.species == rhyme(first.species) and second.megas == first.megas
+      are_paired(rhymes, first.species, second.species) and second.megas == first.megas
     (:person(rank), :person(same)) => rank == same
     else => false
   }
@@ -71,8 +87,16 @@ spec fn has_rhymed(before: Party, after: Party) -> Bool {
 spec fn has_risen(before: Party, after: Party) -> Bool {
   match (before.creature, after.creature) {
     (:person(:king), :person(higher)) => higher == :king
-    (:person(lower), :person(higher)) => Int(higher) == Int(lower) + 1
+    (:person(lower), :person(higher)) => comes_next(by_rank, lower, higher)
     (:animal(animal), :animal(same)) => animal == same
     else => false
   }
+}
+
+spec fn comes_next<T: Equal>(ladder: [T], lower: T, higher: T) -> Bool {
+  any i in 1..ladder.size { ladder[i - 1] == lower and ladder[i] == higher }
+}
+
+spec fn are_paired<T: Equal + Copy>(pairs: [(T, T)], one: T, other: T) -> Bool {
+  pairs.has((one, other)) or pairs.has((other, one))
 }

@@ -30,6 +30,12 @@ test "the twins find something bigger even than a whale" {
   expect sentence(Villager.poet.retell(told)) == "One mega-snail missed two hogs at sea"
 }
 
+test "the butler stops at king, and the matchmaker at marriage" {
+  heard = Story(people(1, :king), :married, people(2, :mayor), :sea)
+  expect sentence(Villager.butler.retell(heard)) == "One king married two kings at sea"
+  expect Villager.matchmaker.retell(heard) == heard
+}
+
 test "the poet's pairs rhyme" {
   expect Species.all[..5].map(species => "{species.name} {rhyme(species).name}")
     == ["snail whale", "frog hog", "hare bear", "goose moose", "fox ox"]
