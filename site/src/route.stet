@@ -1,29 +1,42 @@
 // The line that the player draws. Its type keeps it legal, whatever the page does with it.
-import ./village { Heading, Spot, Village }
+import ./village { Heading, Spot, Village, are_joined }
 import ./villagers { Villager }
 
 pub type Refusal = no_lane | crosses_itself | already_arrived
 
-pub type Route { pub readonly village: Village, pub readonly spots: List<Spot> }
+pub spec fn is_legal(village: Village, spots: [Spot]) -> Bool {
   // It starts at the well, and keeps to the lanes.
-  claim @spots.size >= 1 and @spots[0] == @village.well
-  claim every i in 1..@spots.size { @village.has_lane(@spots[i - 1], @spots[i]) }
-  // It never comes to a corner twice, so it can't cross itself or pass a doorstep again.
-  claim every later in 0..@spots.size {
-    every earlier in 0..later { @spots[earlier] != @spots[later] }
-  }
-  // It goes no further than the last door.
-  claim every i in 0..@spots.size - 1 { @spots[i] != @village.last_door }
+  spots.size >= 1
+    and spots[0] == village.well
+    and every i in 1..spots.size { are_joined(village, spots[i - 1], spots[i]) }
+    // It never comes to a corner twice, so it can't cross itself or pass a doorstep again.
+    and every later in 0..spots.size {
+      every earlier in 0..later { spots[earlier] != spots[later] }
+    }
+    // It goes no further than the last door.
+    and every i in 0..spots.size - 1 { spots[i] != village.last_door }
+}
+
+pub type Route { pub readonly village: Village, pub readonly spots: List<Spot> }
+  claim is_legal(@village, @spots)
 
 pub fn Route.new(village: Village) -> Route {
-  claim result.village == village and result.spots == [village.well]
+  claim identical(result.village, village) and result.spots == [village.well]
 
   Route { village, spots: [village.well] }
 }
 
-pub fn Route.tip(self) -> Spot { @spots[@spots.size - 1] }
+pub fn Route.tip(self) -> Spot {
+  claim result == @spots.last()
 
-pub fn Route.has_arrived(self) -> Bool { @tip() == @village.last_door }
+  @spots[@spots.size - 1]
+}
+
+pub fn Route.has_arrived(self) -> Bool {
+  claim result == (@spots.last() == @village.last_door)
+
+  @tip() == @village.last_door
+}
 
 // Why the route can't go on to this spot, if it can't.
 pub fn Route.refusal(self, next: Spot) -> Refusal? {
@@ -34,13 +47,16 @@ pub fn Route.refusal(self, next: Spot) -> Refusal? {
 }
 
 pub fn Route.open_steps(self) -> List<Spot> {
+  claim every next: Spot { result.has(next) == is_legal(@village, @spots + [next]) }
+
   Heading.all.map(heading => @tip().toward(heading)).filter(next => @refusal(next) is none)
 }
 
 pub fn Route.step(edit self, next: Spot) {
   // Every legal step is taken.
+  claim succeeds == is_legal(@village, old @spots + [next])
   claim succeeds
-    == old (@village.has_lane(@tip(), next)
+    == old (are_joined(@village, @tip(), next)
       and not @spots.has(next)
       and @tip() != @village.last_door)
   claim if fails { identical(self, old self) } else { @spots == old @spots + [next] }

@@ -25,6 +25,13 @@ test "a route keeps to the lanes, can't cross itself, and ends at the last door"
   expect not from_directions(hamlet, "ee").has_arrived()
 }
 
+test "a closed lane is closed from both ends" {
+  var village = copy hamlet
+  village.last_door = Spot { column: 2, row: 2 }
+  expect from_directions(village, "see") fails Refusal.no_lane
+  expect from_directions(village, "eesw") fails Refusal.no_lane
+}
+
 test "the open steps leave out closed lanes and the route itself" {
   steps = from_directions(hamlet, "es").open_steps()
   expect steps == [Spot { column: 1, row: 2 }, Spot { column: 0, row: 1 }]

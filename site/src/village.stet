@@ -31,11 +31,20 @@ pub data Village {
 }
 
 // Lanes only join neighbors on the grid, so two of them can meet at a corner and nowhere else.
+pub spec fn are_joined(village: Village, from: Spot, to: Spot) -> Bool {
+  are_neighbors(from, to)
+    and any lane in village.lanes {
+      (lane.from == from and lane.to == to) or (lane.from == to and lane.to == from)
+    }
+}
+
+spec fn are_neighbors(from: Spot, to: Spot) -> Bool {
+  (from.row == to.row and (to.column == from.column + 1 or to.column == from.column - 1))
+    or (from.column == to.column and (to.row == from.row + 1 or to.row == from.row - 1))
+}
+
 pub fn Village.has_lane(self, from: Spot, to: Spot) -> Bool {
-  claim if result {
-    (from.row == to.row and (to.column == from.column + 1 or to.column == from.column - 1))
-      or (from.column == to.column and (to.row == from.row + 1 or to.row == from.row - 1))
-  }
+  claim result == are_joined(self, from, to)
 
   from.distance(to) == 1
     and (@lanes.has(Lane { from, to }) or @lanes.has(Lane { from: to, to: from }))
