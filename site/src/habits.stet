@@ -5,8 +5,12 @@ import ./villagers { Villager }
 
 // These are the lists on the cards. They're written out again, so that the proofs don't rest on
 // the code's tables, or on the order in which story.stet declares its words.
-const by_size: List<Species> = [:snail, :frog, :hare, :goose, :fox, :hog, :bear, :moose, :ox, :whale]
+const by_size: List<Species> = [
+  :snail, :frog, :hare, :goose, :fox, :hog, :bear, :moose, :ox, :whale,
+]
+
 const by_rank: List<Rank> = [:farmer, :vicar, :mayor, :king]
+
 const by_fondness: List<Deed> = [
   :pickled, :mugged, :missed, :watched, :carried, :tickled, :hatched, :hugged, :kissed, :married,
 ]
@@ -16,7 +20,8 @@ const rhymes: List<(Species, Species)> = [
 ]
 
 const mishearings: List<(Deed, Deed)> = [
-  (:pickled, :tickled), (:mugged, :hugged), (:missed, :kissed), (:watched, :hatched), (:carried, :married),
+  (:pickled, :tickled), (:mugged, :hugged), (:missed, :kissed), (:watched, :hatched),
+  (:carried, :married),
 ]
 
 pub spec fn makes_stated_change(villager: Villager, heard: Story, told: Story) -> Bool {

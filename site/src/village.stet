@@ -32,10 +32,9 @@ pub data Village {
 
 // Lanes only join neighbors on the grid, so two of them can meet at a corner and nowhere else.
 pub spec fn are_joined(village: Village, from: Spot, to: Spot) -> Bool {
-  are_neighbors(from, to)
-    and any lane in village.lanes {
-      (lane.from == from and lane.to == to) or (lane.from == to and lane.to == from)
-    }
+  are_neighbors(from, to) and any lane in village.lanes {
+    (lane.from == from and lane.to == to) or (lane.from == to and lane.to == from)
+  }
 }
 
 spec fn are_neighbors(from: Spot, to: Spot) -> Bool {
