@@ -1,5 +1,5 @@
 // What a route does to a fact, and when that wins.
-import ./route { Route }
+import ./route { Route, is_legal }
 import ./story { Story }
 import ./village { Spot, Village }
 import ./villagers { Villager }
@@ -63,22 +63,52 @@ pub type Puzzle {
 
 pub fn Puzzle.new(fact: Story, solution: Route) -> Puzzle {
   require solution.has_arrived()
+  claim result.fact == fact and identical(result.solution, solution)
 
   Puzzle { fact, headline: rumor(fact, solution), solution }
 }
 
-pub fn Puzzle.village(self) -> read Village { @solution.village }
+pub fn Puzzle.village(self) -> read Village {
+  claim identical(result, @solution.village)
+
+  @solution.village
+}
+
+// The brief's rule: a legal route through the puzzle's village wins if it brings the headline to
+// the last door.
+pub spec fn wins(puzzle: Puzzle, spots: [Spot]) -> Bool {
+  village = puzzle.solution.village
+  is_legal(village, spots)
+    and spots.last() == village.last_door
+    and story_after(puzzle.fact, village, spots) == puzzle.headline
+}
 
 pub type Outcome = on_its_way | misprint | scoop
 
 pub fn Puzzle.outcome(self, route: Route) -> Outcome {
-  // Any route that brings the headline to the last door wins, and no other does.
-  claim (result == :scoop)
-    == (route.spots.last() == route.village.last_door
-      and story_after(@fact, route.village, route.spots) == @headline)
+  // Any route that brings the headline to this village's last door wins, and no other does.
+  claim (result == :scoop) == (route.village == @village() and wins(self, route.spots))
+
+  // Whatever else arrives is a misprint, and nothing is printed until it arrives.
+  claim (result == :on_its_way) == (route.spots.last() != route.village.last_door)
+
+  // Nobody is told of a misprint while the comic ends with the very headline that they wanted.
+  claim if result == :misprint and route.village == @village() {
+    story_after(@fact, route.village, route.spots) != @headline
+  }
+
+  // Equal villages may keep their doorsteps in different orders, which no story depends on.
+  prove every n in 0..=route.spots.size {
+    if route.village == @solution.village {
+      story_after(@fact, route.village, route.spots[..n])
+        == story_after(@fact, @solution.village, route.spots[..n])
+    }
+  }
 
   if not route.has_arrived() { return :on_its_way }
-  if rumor(@fact, route) == @headline { :scoop } else { :misprint }
+
+  // The villages are compared last, since a hint judges every route and few bring the headline.
+  if rumor(@fact, route) == @headline and route.village == @village() { :scoop } else { :misprint }
 }
 
 // Nobody is ever handed a puzzle that can't be won.

@@ -35,6 +35,18 @@ test "the right story doesn't win until it arrives" {
   expect four_vicars().outcome(from_directions(hamlet, "senes")) == :on_its_way
 }
 
+test "a route through another village doesn't win, even if it brings the headline" {
+  shortcut = from_directions(from_plan("W-1-2-X", [:postman, :baker]), "eee")
+  expect rumor(fact, shortcut) == four_vicars().headline
+  expect four_vicars().outcome(shortcut) == :misprint
+}
+
+test "a route doesn't win by a lane that the puzzle's village has closed" {
+  fenced = from_plan(plan.replace("+-+-X", "+ +-X"), [:baker, :postman])
+  puzzle = Puzzle(fact, from_directions(fenced, "seness"))
+  expect puzzle.outcome(from_directions(hamlet, "ssenness")) == :misprint
+}
+
 test "the journey has a retelling for each doorstep" {
   retellings = journey(fact, from_directions(hamlet, "seness"))
   expect retellings.map(it => (it.teller, it.heard.doers.count, it.told.doers.count))
