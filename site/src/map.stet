@@ -133,13 +133,13 @@ view Corner(route: Route, spot: Spot, is_open: Bool) {
   if is_open { <circle class="open" r={radius}/> }
   if spot == route.tip() { <circle class="tip" r={radius + 4}/> }
   if resident is some(villager) {
-    turn = route.tellers().find(villager)
+    turn = route.turn(spot)
     <g class="teller" class.told={turn is not none}>
       <g transform="scale(.58)"><Bust villager={villager}/></g>
     </g>
-    if turn is some(index) {
+    if turn is some(number) {
       <circle class="dot" cx="-24" cy="22" r="12"/>
-      <text class="turn" x="-24" y="27.5">"{index + 1}"</text>
+      <text class="turn" x="-24" y="27.5">"{number}"</text>
     }
   } else if not is_plain {
     if spot == village.well and route.spots.size == 1 { <text class="label" y="-50">"Start"</text> }

@@ -74,9 +74,42 @@ pub fn Route.step_back(edit self) {
   if @spots.size > 1 { @spots.truncate(@spots.size - 1) }
 }
 
+spec fn doorstep_count(village: Village, spots: [Spot]) -> Int {
+  spots.count(spot => village.doorsteps.has(spot))
+}
+
 // The villagers whose doorsteps the route passes, in order.
 pub fn Route.tellers(self) -> List<Villager> {
+  claim result.size == doorstep_count(@village, @spots)
+  claim every i, spot in @spots {
+    if @village.doorsteps.has(spot) {
+      result.get(doorstep_count(@village, @spots[..i])) == @village.doorsteps.get(spot)
+    }
+  }
+
+  // No card is ticked for a door that the line didn't touch, and none that it touched is left out.
+  claim every villager: Villager {
+    result.has(villager) == any spot in @spots { @village.doorsteps.get(spot) == villager }
+  }
+
   @spots.filter_map(spot => @village.doorsteps.get(spot))
+}
+
+// The number that the map shows at a doorstep which the route passes, counting from 1.
+pub fn Route.turn(self, spot: Spot) -> Int? {
+  claim (result is not none) == (@spots.has(spot) and @village.doorsteps.has(spot))
+  claim every i, passed in @spots {
+    if passed == spot and result is some(number) {
+      number == doorstep_count(@village, @spots[..=i])
+    }
+  }
+
+  // The comic's panel with that number is this villager's.
+  claim if result is some(number) { @tellers().get(number - 1) == @village.doorsteps.get(spot) }
+
+  if not @village.doorsteps.has(spot) { return none }
+  at = try @spots.find(spot)
+  1 + @spots[..at].count(earlier => @village.doorsteps.has(earlier))
 }
 
 // Walks directions that are written in the source, such as "ees" for east, east and south.

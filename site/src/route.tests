@@ -16,6 +16,13 @@ test "a route lists the doorsteps that it passes, in its own order" {
   expect from_directions(hamlet, "sseen").tellers().is_empty()
 }
 
+test "doorsteps are numbered in route order, even if two have the same habit" {
+  street = from_plan("W-1-+-2-3-4-X", [:baker, :widow, :baker, :widow])
+  route = from_directions(street, "eeee")
+  expect route.tellers() == [:baker, :widow, :baker]
+  expect street.spots().map(spot => route.turn(spot)) == [none, 1, none, 2, 3, none, none]
+}
+
 test "a route keeps to the lanes, can't cross itself, and ends at the last door" {
   expect from_directions(hamlet, "n") fails Refusal.no_lane
   expect from_directions(hamlet, "see") fails Refusal.no_lane
