@@ -17,6 +17,10 @@ pub spec fn is_legal(village: Village, spots: [Spot]) -> Bool {
     and every i in 0..spots.size - 1 { spots[i] != village.last_door }
 }
 
+pub spec fn is_start_of(start: [Spot], spots: [Spot]) -> Bool {
+  start.size <= spots.size and every i in 0..start.size { start[i] == spots[i] }
+}
+
 pub type Route { pub readonly village: Village, pub readonly spots: List<Spot> }
   claim is_legal(@village, @spots)
 
