@@ -1,3 +1,4 @@
+import ./model { every_line, finished_lines, goes_on_from, route_along, small_puzzles }
 import ./puzzle { hamlet }
 import ./route { from_directions }
 import ./tales
@@ -28,6 +29,33 @@ test "a tap doesn't wall the player in if it needn't" {
 test "a tap on the route cuts it back, even once it has arrived" {
   expect tapped("ssee", 0, 1) == from_directions(hamlet, "s")
   expect tapped("ssee", 2, 1) fails Refusal.already_arrived
+}
+
+test "from any line, a tap takes the shortest clear way, and is refused only if there's none" {
+  village = small_puzzles()[each(0..8)].solution.village
+  (lines, finished) = (every_line(village), finished_lines(village))
+  for line in lines {
+    clear = lines.filter(
+      way => way.size > line.size
+        and goes_on_from(way, line)
+        and not way[line.size..way.size - 1].any(spot => village.doorsteps.has(spot))
+    )
+    for target in village.spots().filter(spot => not line.has(spot)) {
+      ways = clear.filter(way => way.last() == target)
+      hopeful = ways.filter(way => finished.any(whole => goes_on_from(whole, way)))
+      choices = if hopeful.is_empty() { ways } else { hopeful }
+
+      var route = route_along(village, line)
+      if line.last() == village.last_door {
+        expect tap(edit route, target) fails Refusal.already_arrived
+      } else if choices.is_empty() {
+        expect tap(edit route, target) fails NoClearWay {}
+      } else {
+        tap(edit route, target)
+        expect choices.has(route.spots) and choices.all(way => way.size >= route.spots.size)
+      }
+    }
+  }
 }
 
 test "sliding rubs out the last lane, but no other part of the route" {

@@ -1,3 +1,4 @@
+import ./model { every_line, finished_lines, goes_on_from, route_along, small_puzzles }
 import ./puzzle { four_vicars, hamlet }
 import ./route { from_directions }
 
@@ -23,4 +24,37 @@ test "a hint goes on from any route that can still win" {
 test "a hint goes back no further than it must" {
   expect hint_after("sees") == "1,1 to 1,0"
   expect hint_after("ee") == "0,0 to 0,1"
+}
+
+test "from any line, the endings that are found are the model's" {
+  village = small_puzzles()[each(0..8)].solution.village
+  finished = finished_lines(village)
+  for line in every_line(village) {
+    route = route_along(village, line)
+    expected = finished.filter(whole => goes_on_from(whole, line))
+
+    var found = List<List<Spot>>()
+    each_ending(route, ending => found.push(ending.spots))
+    expect found.size == expected.size and Set.of(found) == Set.of(expected)
+    expect can_arrive(route) == not expected.is_empty()
+  }
+}
+
+test "from any line, a hint keeps all that it can, and heads for the nearest win" {
+  puzzle = small_puzzles()[each(0..8)]
+  village = puzzle.village()
+  winners =
+    finished_lines(village).filter(line => puzzle.outcome(route_along(village, line)) == :scoop)
+  for line in every_line(village) {
+    advice = hint(puzzle, route_along(village, line))
+    expect (advice is none) == winners.has(line)
+    Hint { from, to } = advice else continue
+
+    var kept = line.size
+    while not winners.any(winner => goes_on_from(winner, line[..kept])) { kept -= 1 }
+    within_reach = winners.filter(winner => goes_on_from(winner, line[..kept]))
+    fewest = within_reach.map(winner => winner.size).min()
+    expect from == line[kept - 1]
+    expect within_reach.any(winner => winner.size == fewest and winner[kept] == to)
+  }
 }

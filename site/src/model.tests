@@ -1,0 +1,42 @@
+// A slow, plain list of routes, to check the searches against. It reads a village's fields, and
+// calls none of the code that walks one.
+import ./generator { generate }
+import ./puzzle { Puzzle }
+import ./route { Route }
+import ./tales
+import ./village { Spot, Village }
+
+// Every line that a player could draw, finished or not.
+pub fn every_line(village: Village) -> List<List<Spot>> { lines_from(village, [village.well]) }
+
+fn lines_from(village: Village, line: List<Spot>) -> List<List<Spot>> {
+  var lines: List<List<Spot>> = [line]
+  if line.last() == village.last_door { return lines }
+  for lane in village.lanes {
+    for (from, to) in [(lane.from, lane.to), (lane.to, lane.from)] {
+      if line.last() == from and not line.has(to) { lines.append(lines_from(village, line + [to])) }
+    }
+  }
+
+  lines
+}
+
+pub fn finished_lines(village: Village) -> List<List<Spot>> {
+  every_line(village).filter(line => line.last() == village.last_door)
+}
+
+pub fn goes_on_from(line: [Spot], start: [Spot]) -> Bool {
+  line.size >= start.size and line[..start.size] == start
+}
+
+// The real Route along a line, to hand to the code that's being checked.
+pub fn route_along(village: Village, line: [Spot]) -> Route {
+  var route = Route(village)
+  for spot in line[1..] { route.step(spot) }
+  route
+}
+
+// These are small enough to try every line in. Some have a closed lane.
+pub fn small_puzzles() -> List<Puzzle> {
+  tales.all[..4].map(tale => tale.puzzle()) + List.filled_by(4, seed => generate(:hamlet, seed))
+}
