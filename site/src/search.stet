@@ -1,6 +1,6 @@
 // Villages are small enough to try every route.
-import ./puzzle { Puzzle }
-import ./route { Route }
+import ./puzzle { Puzzle, wins }
+import ./route { Route, is_start_of }
 import ./village { Spot }
 
 // Calls `visit` with every way that the route could go on to the last door.
@@ -11,6 +11,12 @@ pub fn each_ending(route: Route, visit: fn(Route)) {
   var untried: List<List<Spot>> = [walked.open_steps()]
   if walked.has_arrived() { visit(walked) }
   while not untried.is_empty() {
+    invariant identical(walked.village, route.village)
+    invariant if not untried.is_empty() {
+      is_start_of(route.spots, walked.spots)
+        and walked.spots.size == route.spots.size + untried.size - 1
+    }
+
     if untried[untried.size - 1].pop() is some(next) {
       walked.step(next) catch _ { panic("an open step was refused") }
       if walked.has_arrived() { visit(walked) }
@@ -36,11 +42,30 @@ pub fn can_arrive(route: Route) -> Bool {
 // Keep the route as far as `from`, and step from there to `to`.
 pub data Hint { from: Spot, to: Spot }
 
+// The line that's left after taking the advice is the start of the whole one.
+spec fn leads_along(advice: Hint, line: [Spot], whole: [Spot]) -> Bool {
+  any kept in 1..whole.size {
+    is_start_of(whole[..kept], line) and whole[kept - 1] == advice.from and whole[kept] == advice.to
+  }
+}
+
 // The hint keeps as much of the player's route as can still win, and heads for the shortest win
 // from there. A route that has won gets none.
 pub fn hint(puzzle: Puzzle, route: Route) -> Hint? {
+  // A hint never misleads: whoever follows it can still win.
+  claim if result is some(advice) {
+    any winner: List<Spot> {
+      wins(puzzle, winner) and leads_along(advice, route.spots, winner)
+    }
+  }
+
+  // And only a player who has won goes without one.
+  claim if result is none { wins(puzzle, route.spots) }
+
   var kept = copy route
   loop {
+    invariant identical(kept.village, route.village) and is_start_of(kept.spots, route.spots)
+
     if shortest_win(puzzle, kept) is some(spots) {
       return Hint { from: kept.tip(), to: try spots.get(kept.spots.size) }
     }
@@ -50,11 +75,19 @@ pub fn hint(puzzle: Puzzle, route: Route) -> Hint? {
   }
 }
 
+spec fn goes_on_to_win(puzzle: Puzzle, route: Route, spots: [Spot]) -> Bool {
+  route.village == puzzle.village() and is_start_of(route.spots, spots) and wins(puzzle, spots)
+}
+
 fn shortest_win(puzzle: Puzzle, route: Route) -> List<Spot>? {
-  var wins = List<List<Spot>>()
+  claim if result is some(spots) { goes_on_to_win(puzzle, route, spots) }
+
+  var winners = List<List<Spot>>()
   each_ending(route, ending => {
-    if puzzle.outcome(ending) == :scoop { wins.push(ending.spots) }
+    invariant every spots in winners { goes_on_to_win(puzzle, route, spots) }
+
+    if puzzle.outcome(ending) == :scoop { winners.push(ending.spots) }
   })
 
-  wins.min_by(spots => spots.size)
+  winners.min_by(spots => spots.size)
 }
