@@ -7,6 +7,7 @@ import ./village { Spot, Village }
 import ./wording { phrases, sentence }
 
 pub const no_clear_way = "Your own line or someone's door is in the way."
+const right_story = "That's the story! Now get it to the Gazette unspoiled."
 
 pub table explain(refusal: Refusal) -> Str {
   :no_lane         => "No lane runs that way."
@@ -44,6 +45,9 @@ pub fn next_step(puzzle: Puzzle, route: Route, hint: Hint?) -> Text {
 }
 
 fn compare(story: Story, headline: Story) -> Text {
+  // Nobody is sent on to the Gazette with a story that would be a misprint.
+  claim (result == right_story) == (story == headline)
+
   if phrases(headline, story).any(phrase => phrase.differs) {
     return "The headline's red words are still missing from the rumor."
   }
@@ -52,5 +56,5 @@ fn compare(story: Story, headline: Story) -> Text {
     return "So close! But the rumor has picked up an extra “{extra.text}.”"
   }
 
-  "That's the story! Now get it to the Gazette unspoiled."
+  right_story
 }

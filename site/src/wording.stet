@@ -11,9 +11,26 @@ pub data Phrase { text: Text, differs: Bool }
 
 pub fn sentence(story: Story) -> Text { phrases(story, story).map(phrase => phrase.text).join(" ") }
 
+// The story has a word that the other lacks. To be sober or bareheaded takes no word.
+pub spec fn says_more(story: Story, other: Story) -> Bool {
+  story.deed != other.deed
+    or story.place != other.place
+    or party_says_more(story.doers, other.doers)
+    or party_says_more(story.others, other.others)
+}
+
+spec fn party_says_more(party: Party, other: Party) -> Bool {
+  party.count != other.count
+    or party.creature != other.creature
+    or (party.is_tipsy and not other.is_tipsy)
+    or (party.has_hats and not other.has_hats)
+}
+
 // The sentence's parts, in order. A noun that's only plural in one story doesn't differ, since
 // it's the number that does.
 pub fn phrases(story: Story, compared: Story) -> List<Phrase> {
+  claim result.any(phrase => phrase.differs) == says_more(story, compared)
+
   var parts = party_phrases(story.doers, compared.doers)
   parts[0].text = capitalized(parts[0].text)
   parts.push(Phrase { text: story.deed.name, differs: story.deed != compared.deed })
@@ -23,6 +40,8 @@ pub fn phrases(story: Story, compared: Story) -> List<Phrase> {
 }
 
 fn party_phrases(party: Party, compared: Party) -> List<Phrase> {
+  claim result.any(phrase => phrase.differs) == party_says_more(party, compared)
+
   var parts = List<Phrase>()
   parts.push(Phrase { text: number_name(party.count), differs: party.count != compared.count })
   if party.is_tipsy {

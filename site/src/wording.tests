@@ -12,6 +12,26 @@ test "every trimming has its place in the sentence" {
     == "21 tipsy mega-mega-whales in top hats married one king in a top hat on the moon"
 }
 
+// If two of these were swapped, the baker would seem to get his sums wrong.
+test "every number has its own name" {
+  expect List.filled_by(22, i => number_name(i + 1)).join(" ")
+    == "one two three four five six seven eight nine ten eleven twelve thirteen fourteen fifteen "
+      + "sixteen seventeen eighteen nineteen twenty 21 22"
+}
+
+test "every creature has its own plural" {
+  expect Species.all.map(species => noun(:animal(Animal { species }), 2)).join(" ")
+    == "snails frogs hares geese foxes hogs bears moose oxen whales"
+  expect Rank.all.map(rank => noun(:person(rank), 2)).join(" ") == "farmers vicars mayors kings"
+}
+
+test "a hat or a drink is marked only if the other story lacks it" {
+  merry = Story { ..fact, doers: Party { ..fact.doers, is_tipsy: true, has_hats: true } }
+  marked = phrases(merry, fact).filter(phrase => phrase.differs).map(phrase => phrase.text)
+  expect marked == ["tipsy", "in a top hat"]
+  expect not phrases(merry, merry).any(phrase => phrase.differs)
+}
+
 test "only the parts that differ are marked" {
   wild = Story(people(20, :vicar), :watched, Party { ..animals(2, :ox), is_tipsy: true }, :sea)
   marked = phrases(wild, fact).filter(phrase => phrase.differs).map(phrase => phrase.text)
