@@ -76,7 +76,7 @@ fn daily_links() -> List<Text> {
   List.filled_by(365, i => "daily-{first.plus_days(i) else panic("not a date")}")
 }
 
-// A link holds only a seed, so the answers in the next three tests are promises to whoever has
+// A link holds only a seed, so the answers in the tests below are promises to whoever has
 // shared one. If they fail, mend the code and not the answers: a new way of making villages needs
 // a new kind of link.
 test "a link gives the puzzle that it gave when it was shared" {
@@ -140,4 +140,8 @@ test "a hundred random villages of each size are as they were" {
 
 test "a year of daily villages are as they were" {
   expect fingerprint(daily_links()) == "ba598f77498e9d35"
+}
+
+test "the ten tales are as they were" {
+  expect fingerprint(List.filled_by(10, i => "tale-{i + 1}")) == "fb4a90a7d2b6f5e0"
 }

@@ -1,5 +1,6 @@
 import ./route { Route }
 import ./search { hint }
+import ./village { expect_well_laid_out }
 import ./wording { sentence }
 
 test "the tales have these headlines" {
@@ -15,6 +16,14 @@ test "the tales have these headlines" {
     "Two mega-whales tickled one vicar at sea",
     "Six tipsy moose in top hats married two kings on the moon",
   ]
+}
+
+test "every tale's village is sound, and houses its whole cast" {
+  for tale in all {
+    village = tale.puzzle().solution.village
+    expect_well_laid_out(village)
+    expect Set.of(village.doorsteps.values()) == Set.of(tale.cast)
+  }
 }
 
 test "following the hints wins every tale, even after a bad start" {
