@@ -1,5 +1,6 @@
 import test_tabs { BrowserTab, css, open_tab, wait }
 import ./app { rumor, walk }
+import ./prompts { spot_name }
 
 with test_tabs
 
@@ -41,6 +42,28 @@ test "a win that's undone at once shows no comic" {
   tab.click("Undo")
   wait(2s)
   expect tab.count(css("dialog")) == 0
+}
+
+test "the keys can't change the route behind a winning comic" {
+  tab = win_first_tale()
+  wait(1s)
+  for key in ["left", "backspace", "r"] { tab.press(key) }
+  expect tab.count(css("dialog .speech")) == 4
+  tab.click("Close")
+  expect tab.texts(css(".journey .stamp")) == ["Scoop!"]
+}
+
+test "a made-up village can be won, and its dare leads a friend to the same puzzle" {
+  (id, next_scale) = each(("hamlet-0", "hamlet"), ("daily-2027-01-08", "village"))
+  solution = (Edition.from_id(id) else panic("the link isn't read")).puzzle().solution
+  tab = open_tab("/?village={id}")
+  for spot in solution.spots[1..] { tab.press_in(spot_name(solution.village, spot), "enter") }
+  wait(1s)
+  tab.click("Dare a friend")
+  expect (tab.copied() else "").ends_with("/?village={id}")
+  expect tab.count(css("nav .won")) == 0
+  tab.click("Another village")
+  expect tab.address().starts_with("/?village={next_scale}-")
 }
 
 test "a dare has both ends of the story, and a link" {

@@ -11,7 +11,7 @@ table arrow(direction: u8) -> Str {
   else => "left"
 }
 
-fn steer(tab: BrowserTab, directions: Str) {
+pub fn steer(tab: BrowserTab, directions: Str) {
   for direction in directions.bytes { tab.press(arrow(direction)) }
 }
 
@@ -40,6 +40,17 @@ test "hats and drink show on the right party" {
   expect tab.count(css(".wanted .doers .is-moose")) == 6
   expect tab.count(css(".wanted .others .is-king")) == 2
   expect tab.count(css(".wanted .deed-married .at-moon")) == 1
+}
+
+test "a villager with nothing to change still gets a turn and a panel" {
+  tab = open_tab("/?village=tale-9")
+  steer(tab, "ssseeenenn")
+  expect tab.texts(css(".latest .speaker")) == ["3. The Matchmaker “Quite so. Nothing to add.”"]
+  expect tab.texts(css(".journey .speech"))[1..] == [
+    "One vicar married two snails by the pond",
+    "One vicar married two snails on the moon",
+    "One vicar married two snails on the moon",
+  ]
 }
 
 test "the cards list every word that a habit works through" {

@@ -1,4 +1,4 @@
-import test_tabs { BrowserTab, css, open_tab, wait }
+import test_tabs { BrowserTab, css, open_tab, role, wait }
 import ./app { prompt, rumor }
 
 with test_tabs
@@ -20,9 +20,12 @@ fn move_to(tab: BrowserTab, corners: [(Int, Int)]) {
   }
 }
 
-// The corners that the drawn line goes through, read back from its path, as in "A2 A1 B1".
 fn drawn(tab: BrowserTab) -> Text {
-  path = tab.attribute(css(".route"), "d") else panic("no line is drawn")
+  corners_of(tab.attribute(css(".route"), "d") else panic("no line is drawn"))
+}
+
+// The corners that an SVG path goes through, as in "A2 A1 B1".
+fn corners_of(path: Str) -> Text {
   var names = List<Text>()
   for piece in path.replace("M", "").split_text(" Q") {
     for i in 0..12 {
@@ -119,4 +122,58 @@ test "a winning drag may overshoot, and is celebrated only when it's let go" {
   tab.pointer_up()
   wait(1s)
   expect tab.count(css("dialog")) == 1
+}
+
+// The second tale is on the same grid as the first:
+//   W-+-2-+
+//   | | | |
+//   +-1-+-+
+//   |   | |
+//   3-+-+-X
+test "each lane is drawn between its own corners" {
+  tab = open_tab("/?village=tale-2")
+  outline = tab.attribute(css(".lane"), "d") else panic("no lanes are drawn")
+  expect outline.split_text(" M").map(lane => corners_of(lane)).sorted() == [
+    "A1 A2", "A1 B1", "A2 A3", "A2 B2", "A3 B3", "B1 B2", "B1 C1", "B2 C2", "B3 C3", "C1 C2",
+    "C1 D1", "C2 C3", "C2 D2", "C3 D3", "D1 D2", "D2 D3",
+  ]
+}
+
+fn texts_at(tab: BrowserTab, column: Int, row: Int, part: Str) -> List<Text> {
+  tab.texts(css(".map [transform='translate({at(column, row).pair()})'] {part}"))
+}
+
+test "each house stands at its own doorstep, under its own button" {
+  tab = open_tab("/?village=tale-2")
+  for (column, row, house, label) in [
+    (1, 1, "Widow", "the Widow"),
+    (2, 0, "Twins", "the Twins"),
+    (0, 2, "Baker", "the Baker"),
+    (3, 2, "The Gazette", "the Gazette"),
+  ] {
+    expect texts_at(tab, column, row, ".house-name") == [house]
+
+    (frame, button) = (tab.bounding_box(css(".map")), tab.bounding_box(role(:button, label)))
+    middle = Point {
+      x: button.x + button.width / 2.0 - frame.x,
+      y: button.y + button.height / 2.0 - frame.y,
+    }
+
+    expect middle.distance(on_screen(tab, column, row)) < 1.0
+  }
+}
+
+test "the numbers and the ticks follow the line, there and back" {
+  tab = open_tab("/?village=tale-2")
+  for key in ["right", "right", "down", "left"] { tab.press(key) }
+  expect texts_at(tab, 2, 0, ".turn") == ["1"] and texts_at(tab, 1, 1, ".turn") == ["2"]
+  expect tab.count(css(".turn")) == 2 and ticked(tab) == ["The Widow", "The Twins"]
+  tab.press("backspace")
+  expect tab.texts(css(".turn")) == ["1"] and ticked(tab) == ["The Twins"]
+}
+
+fn ticked(tab: BrowserTab) -> List<Text> {
+  tab.texts(css(".cast li"))
+    .filter(card => card.contains("✓"))
+    .map(card => "{card.cut_text(" ✓").0}")
 }

@@ -1,0 +1,27 @@
+import test_tabs { css, open_blank_tab, open_tab }
+import ./game { steer }
+import ./tales
+
+with test_tabs
+
+test "wins that an earlier visit saved still count, and aren't saved twice" {
+  tab = open_blank_tab()
+  tab.store(:local, "progress", `{"won":["tale-1","daily-2027-01-08","tale-3"]}`)
+  tab.visit("/?village=tale-1")
+  expect tab.texts(css("nav .won")) == ["1", "3"]
+  steer(tab, tales.all[0].directions)
+  expect tab.texts(css(".journey .stamp")) == ["Scoop!"]
+  expect tab.stored(:local, "progress") == `{"won":["tale-1","daily-2027-01-08","tale-3"]}`
+}
+
+test "two tabs that are played side by side keep each other's wins" {
+  (one, other) = (open_tab("/?village=tale-1"), open_tab("/?village=tale-2"))
+  steer(one, "nessen")
+  steer(other, "sseennes")
+  steer(one, "e")
+  steer(other, "s")
+  for tab in [one, other] {
+    tab.reload()
+    expect tab.texts(css("nav .won")) == ["1", "2"]
+  }
+}
