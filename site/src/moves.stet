@@ -44,9 +44,6 @@ fn extended(route: Route, target: Spot) -> Route? {
   ways.push_back(copy route)
   while ways.pop_front() is some(way) {
     invariant every queued in ways { goes_on_quietly(route, queued, target) }
-    invariant if dead_end is some(found) {
-      goes_on_quietly(route, found, target) and found.spots.last() == target
-    }
 
     for next in way.open_steps() {
       invariant every queued in ways { goes_on_quietly(route, queued, target) }

@@ -17,6 +17,7 @@ pub fn rumor(fact: Story, route: Route) -> Story {
 
   var story = fact
   for at, spot in route.spots {
+    // The story has been through just the corners that are behind us.
     invariant story == story_after(fact, route.village, route.spots[..at])
 
     if route.village.doorsteps.get(spot) is some(villager) { story = villager.retell(story) }
@@ -41,6 +42,7 @@ pub fn journey(fact: Story, route: Route) -> List<Retelling> {
 
   var retellings = List<Retelling>()
   for at, spot in route.spots {
+    // The strip so far ends with the story so far.
     invariant (retellings.last()?.told else fact)
       == story_after(fact, route.village, route.spots[..at])
 

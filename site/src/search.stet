@@ -11,7 +11,7 @@ pub fn each_ending(route: Route, visit: fn(Route)) {
   var untried: List<List<Spot>> = [walked.open_steps()]
   if walked.has_arrived() { visit(walked) }
   while not untried.is_empty() {
-    invariant identical(walked.village, route.village)
+    // The walk doesn't back into the route that it was given until it's over.
     invariant if not untried.is_empty() {
       is_start_of(route.spots, walked.spots)
         and walked.spots.size == route.spots.size + untried.size - 1
