@@ -19,13 +19,23 @@ It's written in Stet, in HTML and SVG. Stet's pages are experimental, and this o
 
 ## The rules, and what's proved
 
-1. **Each doorstep makes its stated change, and leaves the rest of the story alone.** Proved for every villager and story, against the separate statement of their habits in habits.stet. That the cards' words match it, and that the poet's and the hermit's word pairs are the right ones, is only tested.
-2. **A route starts at the well, keeps to the lanes, never comes to a corner twice, and stops at the last door.** Proved, and so is that every step within those limits is allowed. Lanes only join neighbors on a grid, so such a route can't cross itself.
-3. **Each doorstep on the route applies exactly once, in route order.** Proved, both for the story that's judged and for the list of retellings that the comic is drawn from.
-4. **Any legal route that brings the headline to the last door wins, and no other does.** Proved, comparing stories part by part. That different stories never read the same is only tested.
-5. **Every headline comes from a real route through its village,** so every puzzle can be won. Proved. That the generator finishes, and that its headlines need several doorsteps, is only tested, on some seeds.
+1. **Each doorstep makes its stated change, and leaves the rest of the story alone.** Proved for every villager and story, against the separate statement of their habits in habits.stet, which has its own lists of sizes, ranks, deeds and word pairs. No proof reads English, so what the page says is only tested: all 13 cards and signs are compared word for word with a copy in cast.tests, and every arrow on a card is tried on a story.
+2. **A route starts at the well, keeps to the village's lanes, never comes to a corner twice, and stops at the last door.** Proved, and so is that every step within those limits is allowed, either way along a lane. A step only joins neighbors on a grid, so such a route can't cross itself. That a tale's plan is read correctly, and that the lanes on the map are the village's, is only tested.
+3. **Each doorstep on the route applies exactly once, in route order.** Proved for the story that's judged, the list of retellings that the comic is drawn from, the list of villagers whose cards are ticked, and the number that each doorstep gets on the map.
+4. **Any legal route through the puzzle's village that brings the headline to the last door wins, and no other does.** Proved, comparing stories part by part. So is that any other route that arrives is a misprint, even one that brings the headline through another village, and that a route which hasn't arrived is neither. That different stories never read the same is only tested.
+5. **Every headline comes from a real route through its village,** so every puzzle can be won. Proved, and so is that a puzzle keeps the fact and the route that it was made from. That the generator finishes, lays out a sound village and picks a headline that needs several doorsteps is only tested, on generated seeds.
+6. **A link keeps giving the same puzzle.** Only tested. edition.tests pins the title, fact, headline and plan of the ten tales, 365 daily villages and 100 random ones of each size. Six links' headlines are checked in the page too.
 
-The proofs are about calls that return, and none is about what's on the screen. These are only tested: the wording, hints, turning taps, drags and keys into steps, the drawn line, the pictures' contents, links, saved wins, printing and the fit on a phone. The art was only looked at, and the sound hasn't been listened to.
+These are proved as well:
+
+- **A tap** ends the line at the corner that was tapped, or is refused and changes nothing. A tap on the line always cuts it back, and one elsewhere adds no doorstep but the one that was tapped. That it takes the shortest clear way, and is refused only if there's none, is only tested.
+- **A step by drag or arrow key** rubs out the last lane if it retraces it, and otherwise is taken just when it's legal. Working out which corner was meant is only tested.
+- **A hint** leads on to a winning route, and only a player who has won gets none. That the search always finds one, keeps all of the line that it can and heads for the nearest win is only tested.
+- **A headline has a red word** just when it says something that the rumor doesn't, and comparing the two gives "That's the story!" just when they're the same. Which words are red, and when that prompt is shown, is only tested.
+
+The tests of taps and hints try every line that can be drawn in eight small villages, against a plain model.
+
+The proofs are about calls that return, so they don't rule out a panic. Indexes, overflow, and that a puzzle's route reaches the last door are checked at run time wherever they aren't proved. No proof is about what's on the screen, or about which values the page hands to these rules. These are only tested: the wording, the drawn line, houses, numbers and ticks, the pictures' contents, saved wins, printing and the fit on a phone. The art was only looked at, and the sound hasn't been listened to.
 
 ## Where the brief was silent
 
@@ -36,7 +46,7 @@ The proofs are about calls that return, and none is about what's on the screen. 
 
 ## The code
 
-It's all in site/src, with each file's tests and styles beside it.
+It's all in site/src, with each file's tests and styles beside it. model.tests has the plain model. A proof that took a long search is saved in proofs/, at the top.
 
 | | |
 |-|-|
