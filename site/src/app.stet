@@ -6,6 +6,9 @@ import ./edition { Edition }
 import ./game { Game }
 import ./masthead { Masthead }
 import ./progress
+import ./speaker { Speaker, WebAudio }
+
+with Speaker = WebAudio {}
 
 // This is fixed as the page loads, so that a win doesn't whisk the player off to the next tale.
 var opening_tale = progress.first_unwon_tale() else Edition.tale(1)
