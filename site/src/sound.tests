@@ -4,6 +4,7 @@ import ./game { steer }
 pub data FakeSpeaker {}
 
 pub FakeSpeaker is Speaker {
+  fn is_allowed(self) -> Bool { true }
   fn play(self, _frequencies: [F64], _beat: F64) {}
 }
 
@@ -20,4 +21,13 @@ test "each doorstep mutters and a win has a fanfare, unless the sound is off" {
   tab.click("Sound")
   steer(tab, "nessene")
   expect tune_lengths() == [4, 4, 4, 5]
+}
+
+test "a mutter that the browser doesn't allow yet is dropped, and not saved up" {
+  tab = open_tab("/")
+  Speaker.is_allowed.answer_next(false)
+  steer(tab, "ne")
+  expect tune_lengths().is_empty()
+  steer(tab, "ss")
+  expect tune_lengths() == [4]
 }

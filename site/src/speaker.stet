@@ -2,16 +2,24 @@
 import browser
 
 pub port Speaker {
+  // A browser allows sound only after a click, a key press or the end of a touch. Until then it
+  // saves up the notes, and later plays them all at once.
+  is_allowed() -> Bool
+
   // Each note lasts for `beat` seconds, and rings on a little under the next.
   play(frequencies: [F64], beat: F64)
 }
 
-// A browser allows sound only after a click or a key press, so this is made for the first note.
+// This is made for the first note, since one that's made as the page loads would be suspended.
 var audio: AudioContext? = none
 
 pub data WebAudio {}
 
 pub WebAudio is Speaker {
+  fn is_allowed(self) -> Bool {
+    not navigator.supports("userActivation") or navigator.user_activation.has_been_active
+  }
+
   fn play(self, frequencies: [F64], beat: F64) {
     context = audio_context() else return
     for i, frequency in frequencies {
