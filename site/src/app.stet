@@ -6,9 +6,13 @@ import ./edition { Edition }
 import ./game { Game }
 import ./masthead { Masthead }
 import ./progress
+import ./sound
 import ./speaker { Speaker, WebAudio }
 
 with Speaker = WebAudio {}
+
+// So sound.play's claim covers every note on the page.
+claim never uses Speaker.play except [sound.play]
 
 // This is fixed as the page loads, so that a win doesn't whisk the player off to the next tale.
 var opening_tale = progress.first_unwon_tale() else Edition.tale(1)

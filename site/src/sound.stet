@@ -16,5 +16,8 @@ pub fn mutter(villager: Villager) {
 pub fn fanfare() { play([392.0, 523.25, 659.25, 783.99, 1046.5], 0.11) }
 
 fn play(frequencies: [F64], beat: F64) {
+  // No note is handed to a browser that would save it up for later.
+  claim before Speaker.play(_, _) { last Speaker.is_allowed() returned true }
+
   if @is_on { Speaker.play(frequencies, beat) }
 }
