@@ -19,5 +19,5 @@ fn play(frequencies: [F64], beat: F64) {
   // No note is handed to a browser that would save it up for later.
   claim before Speaker.play(_, _) { last Speaker.is_allowed() returned true }
 
-  if @is_on { Speaker.play(frequencies, beat) }
+  if @is_on and Speaker.is_allowed() { Speaker.play(frequencies, beat) }
 }
