@@ -90,7 +90,7 @@ test "a finger draws, and a second finger is ignored" {
 test "the keys walk, undo and start over" {
   tab = open_tab("/")
   tab.press("left")
-  expect prompt(tab) == "No lane runs that way."
+  expect tab.texts(css(".prompt.refused")) == ["No lane runs that way."]
   for key in ["up", "right", "right", "left", "down", "down"] { tab.press(key) }
   expect drawn(tab) == "A2 A1 B1 B2 B3"
   tab.press("backspace")
@@ -122,6 +122,14 @@ test "a winning drag may overshoot, and is celebrated only when it's let go" {
   tab.pointer_up()
   wait(1s)
   expect tab.count(css("dialog")) == 1
+}
+
+test "a winner who overshoots by a key, or onto their own line, isn't told to try another way" {
+  tab = start_drag()
+  move_to(tab, [(0, 0), (1, 0), (1, 2), (2, 2), (2, 0), (3, 0), (3, 1)])
+  if each(true, false) { move_to(tab, [(2, 1)]) } else { tab.press("down") }
+  expect prompt(tab) == "Scoop! The Gazette printed your headline, word for word."
+  expect tab.count(css(".prompt.refused")) == 0
 }
 
 // The second tale is on the same grid as the first:
