@@ -36,6 +36,7 @@ pub view Game(edition: Edition, puzzle: Puzzle) {
   live story = rumor(puzzle.fact, @route)
   live retellings = journey(puzzle.fact, @route)
   live has_won = puzzle.outcome(@route) == :scoop
+  live prompt = prompts.next_step(puzzle, @route, @hint, @complaint)
 
   task gossip {
     restart on @retellings
@@ -116,8 +117,8 @@ pub view Game(edition: Edition, puzzle: Puzzle) {
         on.tap={tap(value)}
         on.sweep={sweep(value)}
       />
-      <p class="prompt" class.refused={@complaint is not none} role="status">
-        {@complaint else prompts.next_step(puzzle, @route, @hint)}
+      <p class="prompt" class.refused={@prompt is :refused(_)} role="status">
+        {@prompt.words(@route)}
       </p>
       <Tools
         is_at_well={@route.spots.size == 1}

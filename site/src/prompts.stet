@@ -1,13 +1,23 @@
 // What the line under the map says.
-import ./puzzle { Puzzle, rumor }
+import ./puzzle { Puzzle, rumor, wins }
 import ./route { Refusal, Route }
 import ./search { Hint, can_arrive }
 import ./story { Story }
 import ./village { Spot, Village }
 import ./wording { phrases, sentence }
 
+pub type Prompt =
+  | at_well
+  | refused(reason: Text)
+  | hinted(Hint)
+  | cut_off
+  | words_missing
+  | word_too_many(Text)
+  | right_story
+  | misprint(Story)
+  | scoop
+
 pub const no_clear_way = "Your own line or someone's door is in the way."
-const right_story = "That's the story! Now get it to the Gazette unspoiled."
 
 pub table explain(refusal: Refusal) -> Str {
   :no_lane         => "No lane runs that way."
@@ -30,31 +40,46 @@ fn whisper(hint: Hint, route: Route) -> Text {
   "Psst! This line can't win. Go back to {from}, and follow the blue dots to {to}."
 }
 
-pub fn next_step(puzzle: Puzzle, route: Route, hint: Hint?) -> Text {
-  if hint is some(step) { return whisper(step, route) }
+pub fn Prompt.words(self, route: Route) -> Text {
+  match self {
+    :at_well =>
+      "Drag or tap a route from the well to the Gazette. Everyone you pass retells the story."
+    :refused(reason) => reason
+    :hinted(hint) => whisper(hint, route)
+    :cut_off => "Your line has cut you off from the Gazette. Tap it to back up."
+    :words_missing => "The headline's red words are still missing from the rumor."
+    :word_too_many(word) => "So close! But the rumor has picked up an extra “{word}.”"
+    :right_story => "That's the story! Now get it to the Gazette unspoiled."
+    :misprint(story) => "Misprint! They ran “{sentence(story)}.” Tap your line to back up."
+    :scoop => "Scoop! The Gazette printed your headline, word for word."
+  }
+}
+
+// `complaint` says why the latest move was refused, if it was.
+pub fn next_step(puzzle: Puzzle, route: Route, hint: Hint?, complaint: Text?) -> Prompt {
+  // A player who has won is told so, whatever else they've just tried, and nobody else is.
+  claim (result is :scoop) == (route.village == puzzle.village() and wins(puzzle, route.spots))
+
+  if complaint is some(reason) { return :refused(reason) }
+  if hint is some(step) { return :hinted(step) }
   story = rumor(puzzle.fact, route)
   match puzzle.outcome(route) {
-    :scoop => "Scoop! The Gazette printed your headline, word for word."
-    :misprint => "Misprint! They ran “{sentence(story)}.” Tap your line to back up."
-    :on_its_way if route.spots.size == 1 =>
-      "Drag or tap a route from the well to the Gazette. Everyone you pass retells the story."
-    :on_its_way if not can_arrive(route) =>
-      "Your line has cut you off from the Gazette. Tap it to back up."
+    :scoop => :scoop
+    :misprint => :misprint(story)
+    :on_its_way if route.spots.size == 1 => :at_well
+    :on_its_way if not can_arrive(route) => :cut_off
     :on_its_way => compare(story, puzzle.headline)
   }
 }
 
-fn compare(story: Story, headline: Story) -> Text {
+fn compare(story: Story, headline: Story) -> Prompt {
   // Nobody is sent on to the Gazette with a story that would be a misprint.
-  claim (result == right_story) == (story == headline)
+  claim (result is :right_story) == (story == headline)
 
-  if phrases(headline, story).any(phrase => phrase.differs) {
-    return "The headline's red words are still missing from the rumor."
-  }
-
+  if phrases(headline, story).any(phrase => phrase.differs) { return :words_missing }
   if phrases(story, headline).first_where(phrase => phrase.differs) is some(extra) {
-    return "So close! But the rumor has picked up an extra “{extra.text}.”"
+    return :word_too_many(extra.text)
   }
 
-  right_story
+  :right_story
 }
