@@ -60,16 +60,16 @@ pub fn next_step(puzzle: Puzzle, route: Route, hint: Hint?, complaint: Text?) ->
   // A player who has won is told so, whatever else they've just tried, and nobody else is.
   claim (result is :scoop) == (route.village == puzzle.village() and wins(puzzle, route.spots))
 
+  outcome = puzzle.outcome(route)
+  if outcome == :scoop { return :scoop }
   if complaint is some(reason) { return :refused(reason) }
   if hint is some(step) { return :hinted(step) }
+
   story = rumor(puzzle.fact, route)
-  match puzzle.outcome(route) {
-    :scoop => :scoop
-    :misprint => :misprint(story)
-    :on_its_way if route.spots.size == 1 => :at_well
-    :on_its_way if not can_arrive(route) => :cut_off
-    :on_its_way => compare(story, puzzle.headline)
-  }
+  if outcome == :misprint { return :misprint(story) }
+  if route.spots.size == 1 { return :at_well }
+  if not can_arrive(route) { return :cut_off }
+  compare(story, puzzle.headline)
 }
 
 fn compare(story: Story, headline: Story) -> Prompt {
