@@ -62,6 +62,14 @@ test "the cards list every word that a habit works through" {
   ]
 }
 
+test "a right story isn't sent on when every way to the Gazette would spoil it" {
+  tab = open_tab("/?village=tale-4")
+  steer(tab, "neness")
+  expect tab.count(css(".wanted mark")) == 0
+  expect prompt(tab)
+    == "That's the story, but every way on to the Gazette would spoil it. Back up and try another."
+}
+
 test "a closed lane is neither drawn nor walked" {
   tab = open_tab("/?village=tale-2")
   lanes = tab.attribute(css(".lane"), "d") else panic("no lanes are drawn")
