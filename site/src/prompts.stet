@@ -1,6 +1,6 @@
 // What the line under the map says.
 import ./puzzle { Puzzle, rumor, wins }
-import ./route { Refusal, Route }
+import ./route { Refusal, Route, is_start_of }
 import ./search { Hint, can_arrive }
 import ./story { Story }
 import ./village { Spot, Village }
@@ -60,6 +60,12 @@ pub fn next_step(puzzle: Puzzle, route: Route, hint: Hint?, complaint: Text?) ->
   // A player who has won is told so, whatever else they've just tried, and nobody else is.
   claim (result is :scoop) == (route.village == puzzle.village() and wins(puzzle, route.spots))
 
+  // Nobody is sent on to the Gazette unless they have the headline, and a way to get it there.
+  claim if result is :right_story {
+    rumor(puzzle.fact, route) == puzzle.headline
+      and any winner: List<Spot> { is_start_of(route.spots, winner) and wins(puzzle, winner) }
+  }
+
   outcome = puzzle.outcome(route)
   if outcome == :scoop { return :scoop }
   if complaint is some(reason) { return :refused(reason) }
@@ -73,7 +79,6 @@ pub fn next_step(puzzle: Puzzle, route: Route, hint: Hint?, complaint: Text?) ->
 }
 
 fn compare(story: Story, headline: Story) -> Prompt {
-  // Nobody is sent on to the Gazette with a story that would be a misprint.
   claim (result is :right_story) == (story == headline)
 
   if phrases(headline, story).any(phrase => phrase.differs) { return :words_missing }
