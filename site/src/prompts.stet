@@ -1,7 +1,7 @@
 // What the line under the map says.
 import ./puzzle { Puzzle, rumor, wins }
 import ./route { Refusal, Route, is_start_of }
-import ./search { Hint, can_arrive }
+import ./search { Hint, can_arrive, shortest_win }
 import ./story { Story }
 import ./village { Spot, Village }
 import ./wording { phrases, sentence }
@@ -14,6 +14,7 @@ pub type Prompt =
   | words_missing
   | word_too_many(Text)
   | right_story
+  | bound_to_spoil
   | misprint(Story)
   | scoop
 
@@ -50,6 +51,8 @@ pub fn Prompt.words(self, route: Route) -> Text {
     :words_missing => "The headline's red words are still missing from the rumor."
     :word_too_many(word) => "So close! But the rumor has picked up an extra “{word}.”"
     :right_story => "That's the story! Now get it to the Gazette unspoiled."
+    :bound_to_spoil =>
+      "That's the story, but every way on to the Gazette would spoil it. Back up and try another."
     :misprint(story) => "Misprint! They ran “{sentence(story)}.” Tap your line to back up."
     :scoop => "Scoop! The Gazette printed your headline, word for word."
   }
@@ -75,6 +78,7 @@ pub fn next_step(puzzle: Puzzle, route: Route, hint: Hint?, complaint: Text?) ->
   if outcome == :misprint { return :misprint(story) }
   if route.spots.size == 1 { return :at_well }
   if not can_arrive(route) { return :cut_off }
+  if story == puzzle.headline and shortest_win(puzzle, route) is none { return :bound_to_spoil }
   compare(story, puzzle.headline)
 }
 

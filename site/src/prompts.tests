@@ -1,3 +1,4 @@
+import ./model { every_line, finished_lines, goes_on_from, route_along, small_puzzles }
 import ./puzzle { hamlet }
 import ./story { animals, people }
 import ./villagers { Villager }
@@ -6,4 +7,16 @@ test "a word too many is named, since the headline has no red word to show it" {
   headline = Story(animals(2, :ox), :kissed, people(1, :king), :sea)
   expect compare(Villager.landlady.retell(headline), headline).words(Route(hamlet))
     == "So close! But the rumor has picked up an extra “tipsy.”"
+}
+
+test "from any line, the player is told that it's hopeless only if it is" {
+  puzzle = small_puzzles()[each(0..8)]
+  village = puzzle.village()
+  finished = finished_lines(village)
+  winners = finished.filter(line => puzzle.outcome(route_along(village, line)) == :scoop)
+  for line in every_line(village) {
+    prompt = next_step(puzzle, route_along(village, line), none, none)
+    expect (prompt is :cut_off) == not finished.any(whole => goes_on_from(whole, line))
+    if prompt is :bound_to_spoil { expect not winners.any(winner => goes_on_from(winner, line)) }
+  }
 }

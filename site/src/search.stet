@@ -79,7 +79,7 @@ spec fn goes_on_to_win(puzzle: Puzzle, route: Route, spots: [Spot]) -> Bool {
   route.village == puzzle.village() and is_start_of(route.spots, spots) and wins(puzzle, spots)
 }
 
-fn shortest_win(puzzle: Puzzle, route: Route) -> List<Spot>? {
+pub fn shortest_win(puzzle: Puzzle, route: Route) -> List<Spot>? {
   claim if result is some(spots) { goes_on_to_win(puzzle, route, spots) }
 
   var winners = List<List<Spot>>()
