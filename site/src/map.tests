@@ -100,7 +100,7 @@ test "the keys walk, undo and start over" {
   expect drawn(tab) == "A2 B2"
 }
 
-test "a hint is drawn where its words say, and goes with the next move" {
+test "a hint is drawn where its words say, and is still there when the player has gone back" {
   tab = open_tab("/?village=tale-2")
   tab.click("Hint")
   expect prompt(tab) == "Psst! Follow the blue dots to corner A2."
@@ -111,6 +111,9 @@ test "a hint is drawn where its words say, and goes with the next move" {
   expect lane.starts_with("M{at(0, 1).pair()}") and lane.ends_with(at(0, 2).pair())
   expect drawn(tab) == "A1 A2 B2" and tab.texts(css(".map .label")) == ["A2"]
   tab.press("left")
+  expect prompt(tab) == "Psst! Follow the blue dots to the Baker."
+  expect tab.attribute(css(".hint-lane"), "d") == lane
+  tab.press("down")
   expect tab.count(css(".hint-lane")) == 0
 }
 
