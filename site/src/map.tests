@@ -1,5 +1,7 @@
 import test_tabs { BrowserTab, css, open_tab, role, wait }
 import ./app { prompt, rumor }
+import ./sound { FakeSpeaker }
+import ./speaker { Speaker }
 
 with test_tabs
 
@@ -115,6 +117,33 @@ test "a hint is drawn where its words say, and is still there when the player ha
   expect tab.attribute(css(".hint-lane"), "d") == lane
   tab.press("down")
   expect tab.count(css(".hint-lane")) == 0
+}
+
+type Key = up | down | left | right | backspace | r
+
+fn hinted_lane(tab: BrowserTab) -> Text? {
+  if tab.count(css(".hint-lane")) == 0 { return none }
+  corners_of(try tab.attribute(css(".hint-lane"), "d"))
+}
+
+test "a hint stays until the player draws more, or goes back past it" (
+  before: List<Key>,
+  after: List<Key>,
+) with Speaker = FakeSpeaker {} {
+  // This start can't win, so that most hints say to go back.
+  tab = open_tab("/?village=tale-2")
+  for key in ["down", "right"] { tab.press(key) }
+  for key in before { tab.press(key.name) }
+  tab.press("h")
+  lane = hinted_lane(tab) else return
+
+  var is_wanted = true
+  for key in after {
+    line = drawn(tab)
+    tab.press(key.name)
+    if drawn(tab).size > line.size or not drawn(tab).contains(lane[..2]) { is_wanted = false }
+    expect hinted_lane(tab) == (if is_wanted { lane } else { none })
+  }
 }
 
 test "a winning drag may overshoot, and is celebrated only when it's let go" {
