@@ -54,30 +54,29 @@ pub view Game(edition: Edition, puzzle: Puzzle) {
     @shows_finale = true
   }
 
-  fn clear_advice() {
-    @complaint = none
-    @hint = none
-  }
-
   fn give_hint() {
-    clear_advice()
+    @complaint = none
     @hint = search.hint(puzzle, @route)
   }
 
-  fn tap(spot: Spot) {
-    clear_advice()
-    moves.tap(edit @route, spot) catch e {
+  // Every change to the route comes through here.
+  fn try_move(move: fn(edit Route) fails Refusal | NoClearWay) {
+    var moved = copy @route
+    @complaint = none
+    move(edit moved) catch e {
       @complaint = match e {
         Refusal(refusal) => prompts.explain(refusal)
         NoClearWay(_) => prompts.no_clear_way
       }
     }
+
+    if @hint is some(advice) and not advice.outlasts(@route, moved) { @hint = none }
+    @route = moved
   }
 
-  fn slide(spot: Spot) {
-    clear_advice()
-    moves.slide(edit @route, spot) catch refusal { @complaint = prompts.explain(refusal) }
-  }
+  fn tap(spot: Spot) { try_move(line => moves.tap(edit line, spot)) }
+
+  fn slide(spot: Spot) { try_move(line => moves.slide(edit line, spot)) }
 
   // A hand that wanders far from the line, or overshoots the last door, isn't scolded.
   fn sweep(spot: Spot) {

@@ -120,16 +120,15 @@ test "a hint is drawn where its words say, and is still there when the player ha
 }
 
 type Key = up | down | left | right | backspace | r
+type Keys = List<Key> where it.size <= 5
 
 fn hinted_lane(tab: BrowserTab) -> Text? {
   if tab.count(css(".hint-lane")) == 0 { return none }
   corners_of(try tab.attribute(css(".hint-lane"), "d"))
 }
 
-test "a hint stays until the player draws more, or goes back past it" (
-  before: List<Key>,
-  after: List<Key>,
-) with Speaker = FakeSpeaker {} {
+test "a hint stays until the player draws more, or goes back past it" (before: Keys, after: Keys)
+    with Speaker = FakeSpeaker {} {
   // This start can't win, so that most hints say to go back.
   tab = open_tab("/?village=tale-2")
   for key in ["down", "right"] { tab.press(key) }

@@ -75,6 +75,18 @@ pub fn hint(puzzle: Puzzle, route: Route) -> Hint? {
   }
 }
 
+// A hint outlasts the moves that go back to where it starts.
+pub fn Hint.outlasts(self, before: Route, after: Route) -> Bool {
+  claim if is_start_of(after.spots, before.spots) and after.spots.has(@from) { result }
+
+  // It still leads wherever it led before.
+  claim every whole: List<Spot> {
+    if result and leads_along(self, before.spots, whole) { leads_along(self, after.spots, whole) }
+  }
+
+  before.spots.starts_with(after.spots) and after.spots.has(@from)
+}
+
 spec fn goes_on_to_win(puzzle: Puzzle, route: Route, spots: [Spot]) -> Bool {
   route.village == puzzle.village() and is_start_of(route.spots, spots) and wins(puzzle, spots)
 }
