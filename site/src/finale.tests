@@ -37,6 +37,14 @@ test "the comic stays closed until it's asked for again" {
   expect tab.count(css("dialog")) == 1
 }
 
+test "a click on the Gazette doesn't bring back a comic that was closed" {
+  tab = win_first_tale()
+  wait(1s)
+  walk(tab, ["Close", "the Gazette"])
+  wait(2s)
+  expect tab.count(css("dialog")) == 0
+}
+
 test "a win that's undone at once shows no comic" {
   tab = win_first_tale()
   tab.click("Undo")
