@@ -1,6 +1,8 @@
 import test_tabs { BrowserTab, css, open_tab, wait }
 import ./app { rumor, walk }
 import ./prompts { spot_name }
+import ./sound { FakeSpeaker, tune_lengths }
+import ./speaker { Speaker }
 
 with test_tabs
 
@@ -43,6 +45,27 @@ test "a click on the Gazette doesn't bring back a comic that was closed" {
   walk(tab, ["Close", "the Gazette"])
   wait(2s)
   expect tab.count(css("dialog")) == 0
+}
+
+test "a win is celebrated once, whatever is pressed, until the player wins afresh"
+    with Speaker = FakeSpeaker {} {
+  set_time_limit(120s)
+  tab = win_first_tale()
+  wait(1s)
+  tab.click("Close")
+
+  // These are all the corners that don't cut the line back.
+  for target in ["the Gazette", "corner A3", "corner C1", "corner D1", "corner D3"] {
+    tab.click(target)
+    tab.tap(target)
+    tab.press_in(target, "enter")
+    wait(1s)
+    expect tab.count(css("dialog")) == 0 and tune_lengths() == [4, 4, 4, 5]
+  }
+
+  walk(tab, ["Undo", "the Gazette"])
+  wait(1s)
+  expect tab.count(css("dialog")) == 1 and tune_lengths() == [4, 4, 4, 5, 5]
 }
 
 test "a win that's undone at once shows no comic" {
