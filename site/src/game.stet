@@ -44,13 +44,17 @@ pub view Game(edition: Edition, puzzle: Puzzle) {
     if @retellings.last() is some(retelling) { sound.mutter(retelling.teller) }
   }
 
-  // A drag that only brushes the last door hasn't won yet.
   task celebrate {
-    run while @has_won and @drag is none
+    run while @has_won
 
+    // A drag that only brushes the last door hasn't won yet.
+    await until @drag is none
     progress.record_win(edition)
     sound.fanfare()
     await sleep(600ms)
+
+    // A new drag could go on changing the route behind the comic.
+    await until @drag is none
     @shows_finale = true
   }
 
