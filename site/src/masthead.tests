@@ -15,13 +15,13 @@ test "a win is ticked off, and the next visit opens at the next tale" {
   expect tab.texts(css("nav .won")) == ["1"] and title(tab) == "No. 2: Don't Tell the Widow"
 }
 
-test "a half-drawn route doesn't follow the player to another village" {
+test "a half-drawn route waits in its own village, and doesn't follow the player to another" {
   tab = open_tab("/")
   walk(tab, ["the Baker", "No. 4: Rhyme and Reason"])
   expect rumor(tab) == "One farmer carried two hares behind the barn" and tab.is_disabled("Undo")
   expect tab.texts(css("nav [aria-current]")) == ["4"]
   tab.back()
-  expect rumor(tab) == "One vicar carried two hares at the market"
+  expect rumor(tab) == "Two vicars carried four hares at the market"
 }
 
 test "a random village's address gives a friend the same puzzle" {

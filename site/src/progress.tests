@@ -1,4 +1,5 @@
-import test_tabs { css, open_blank_tab, open_tab }
+import test_tabs { css, open_blank_tab, open_tab, wait }
+import ./app { rumor }
 import ./game { steer }
 import ./tales
 
@@ -24,4 +25,26 @@ test "two tabs that are played side by side keep each other's wins" {
     tab.reload()
     expect tab.texts(css("nav .won")) == ["1", "2"]
   }
+}
+
+test "a half-drawn route is still there after a reload, and can be taken back" {
+  tab = open_tab("/")
+  steer(tab, "ness")
+  tab.reload()
+  expect rumor(tab) == "Four hares carried two vicars at the market"
+  tab.press("backspace")
+  expect rumor(tab) == "Two vicars carried four hares at the market"
+}
+
+test "the player's own winning comic can be read again, but doesn't open by itself" {
+  tab = open_tab("/?village=tale-1")
+  steer(tab, "sennese")
+  wait(1s)
+  tab.click("Next tale")
+  tab.back()
+  wait(2s)
+  expect tab.texts(css(".journey .stamp")) == ["Scoop!"] and tab.count(css("dialog")) == 0
+  tab.click("Read all about it")
+  expect tab.texts(css("dialog .speaker b"))
+    == ["The dull fact", "1. The Widow", "2. The Baker", "3. The Twins"]
 }
