@@ -119,7 +119,7 @@ test "a hint is drawn where its words say, and is still there when the player ha
   expect tab.count(css(".hint-lane")) == 0
 }
 
-type Key = up | down | left | right | backspace | r
+pub type Key = up | down | left | right | backspace | r
 type Keys = List<Key> where it.size <= 5
 
 fn hinted_lane(tab: BrowserTab) -> Text? {

@@ -1,6 +1,9 @@
 import test_tabs { css, open_blank_tab, open_tab, wait }
 import ./app { rumor }
 import ./game { steer }
+import ./map { Key }
+import ./sound { FakeSpeaker }
+import ./speaker { Speaker }
 import ./tales
 
 with test_tabs
@@ -47,4 +50,31 @@ test "the player's own winning comic can be read again, but doesn't open by itse
   tab.click("Read all about it")
   expect tab.texts(css("dialog .speaker b"))
     == ["The dull fact", "1. The Widow", "2. The Baker", "3. The Twins"]
+}
+
+type Interruption = reload | other_village | other_tab
+
+test "whatever interrupts a game, the route is as the player left it"
+    with Speaker = FakeSpeaker {} {
+  tab = open_tab("/?village=tale-2")
+  steer(tab, "se")
+  tab.press(Key.all[each(0..Key.all.size)].name)
+  line = tab.attribute(css(".route"), "d")
+
+  // This tale's well is at the same corner, so a route through it would fit the other.
+  elsewhere = "/?village=tale-3"
+  match Interruption.all[each(0..Interruption.all.size)] {
+    :reload => tab.reload()
+    :other_village => {
+      tab.visit(elsewhere)
+      steer(tab, "e")
+      tab.back()
+    }
+    :other_tab => {
+      steer(open_tab(elsewhere), "e")
+      tab.reload()
+    }
+  }
+
+  expect tab.attribute(css(".route"), "d") == line
 }
