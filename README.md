@@ -2,7 +2,7 @@
 
 A puzzle about gossip. "One vicar carried two hares" leaves the village well, and you want the Gazette to print "Four geese carried two vicars". Draw the rumor's route along the lanes. The baker doubles every number, the widow swaps who did what to whom, the twins make every animal bigger, and ten more villagers have habits of their own. The journey is drawn as a comic strip as you go.
 
-There are ten tales, a village of the day, and random villages in three sizes. Each has a link to share, and a winning comic can be printed. The browser remembers your wins and the sound setting, but not a half-drawn route.
+There are ten tales, a village of the day, and random villages in three sizes. Each has a link to share, and a winning comic can be printed. The browser remembers your wins, the sound setting and your latest line in each village, so a winning comic can be read again until you redraw it.
 
 It's written in Stet, in HTML and SVG. Stet's pages are experimental, and this one has only been tried in Chromium.
 

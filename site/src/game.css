@@ -34,6 +34,8 @@ h2 {
 
 .prompt.refused { color: var(--red); font-weight: bold; }
 
+.unsaved { margin: 8px 0 0; color: var(--faint-ink); text-align: center; }
+
 .unfinished {
   display: grid;
   place-items: center;

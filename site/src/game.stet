@@ -1,4 +1,5 @@
 // One puzzle, as it's being played.
+import storage
 import viewport
 import widgets/shortcuts
 import ./cast { Cast }
@@ -13,7 +14,7 @@ import ./moves { NoClearWay }
 import ./progress
 import ./prompts
 import ./puzzle { Puzzle, Retelling, journey, rumor }
-import ./route { Refusal, Route }
+import ./route { Refusal, Route, retrace }
 import ./search { Hint }
 import ./sound
 import ./story { Story }
@@ -23,7 +24,11 @@ import ./village { Spot }
 const phone_width = 600
 
 pub view Game(edition: Edition, puzzle: Puzzle) {
-  var route = Route(puzzle.village())
+  // Each village has its own slot, so that two tabs can't overwrite each other's villages. The
+  // usual notice of a failed save would cover a phone's map at every step.
+  live saved_line = storage.slot("route-{edition.id()}", List<Spot>(), shows_notice: false)
+  var route = retrace(puzzle.village(), @saved_line.value)
+  var has_moved = false
 
   // Why the latest move was refused, if it was.
   var complaint: Text? = none
@@ -50,6 +55,9 @@ pub view Game(edition: Edition, puzzle: Puzzle) {
     // A drag that only brushes the last door hasn't won yet.
     await until @drag is none
     progress.record_win(edition)
+
+    // A win that an earlier visit left here isn't news.
+    if not @has_moved { return }
     sound.fanfare()
     await sleep(600ms)
 
@@ -74,8 +82,11 @@ pub view Game(edition: Edition, puzzle: Puzzle) {
       }
     }
 
+    if moved.spots == @route.spots { return }
     if @hint is some(advice) and not advice.outlasts(@route, moved) { @hint = none }
+    @saved_line.set(moved.spots)
     @route = moved
+    @has_moved = true
   }
 
   fn tap(spot: Spot) { try_move(line => moves.tap(edit line, spot)) }
@@ -129,6 +140,9 @@ pub view Game(edition: Edition, puzzle: Puzzle) {
         on.order={obey(value)}
         on.read={@shows_finale = true}
       />
+      if @saved_line.has_failed {
+        <p class="unsaved" role="status">"This browser can't save your route."</p>
+      }
     </section>
     <section class="cast">
       <h2>"Who lives here"</h2>

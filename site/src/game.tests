@@ -89,8 +89,10 @@ test "a click on a house goes to its doorstep, and lights its windows" {
 
 test "the game goes on when nothing can be saved" {
   tab = open_tab("/")
+  expect tab.count(css(".unsaved")) == 0
   tab.set_storage_full(true)
   steer(tab, tales.all[0].directions)
+  expect tab.texts(css(".unsaved")) == ["This browser can't save your route."]
   wait(1s)
   expect tab.is_visible("Stop the presses!")
 }

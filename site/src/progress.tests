@@ -78,3 +78,18 @@ test "whatever interrupts a game, the route is as the player left it"
 
   expect tab.attribute(css(".route"), "d") == line
 }
+
+test "a saved route that was tampered with stops where it breaks the rules" {
+  tab = open_blank_tab()
+  corners = [(0, 1), (0, 0), (1, 0), (1, 2), (2, 1), (3, 1)]
+  spots = corners.map(((column, row)) => "\{\"column\":{column},\"row\":{row}}")
+  tab.store(:local, "route-tale-1", "[{spots.join(",")}]")
+  tab.visit("/")
+  expect rumor(tab) == "Two vicars carried four hares at the market"
+  expect tab.count(css("nav .won")) == 0
+
+  far_away = `[{"column":0,"row":1},{"column":-9223372036854775808,"row":1}]`
+  tab.store(:local, "route-tale-1", each("[]", "nonsense", `[{},{}]`, far_away))
+  tab.reload()
+  expect tab.is_disabled("Undo")
+}

@@ -116,6 +116,24 @@ pub fn Route.turn(self, spot: Spot) -> Int? {
   1 + @spots[..at].count(earlier => @village.doorsteps.has(earlier))
 }
 
+// Walks a line that was saved, as far as it's legal in this village.
+pub fn retrace(village: Village, saved: [Spot]) -> Route {
+  claim identical(result.village, village)
+  claim if is_legal(village, saved) { result.spots == saved }
+
+  var route = Route(village)
+  for i in 1..saved.size {
+    // A legal line has been followed exactly so far.
+    invariant if is_legal(village, saved) { route.spots == saved[..i] }
+
+    // A damaged spot may be too far off to measure, so it's only compared.
+    if not route.open_steps().has(saved[i]) { break }
+    route.step(saved[i]) catch _ { panic("an open step was refused") }
+  }
+
+  route
+}
+
 // Walks directions that are written in the source, such as "ees" for east, east and south.
 pub fn from_directions(village: Village, directions: Str) -> Route {
   var route = Route(village)

@@ -1,7 +1,9 @@
 // A village is a grid of corners, joined by lanes. Some corners are doorsteps.
+import json { Json }
 import ./villagers { Villager }
 
 pub data Spot { column: Int, row: Int }
+pub Spot is Json
 
 pub table Heading | across: Int | down: Int {
   north           | 0           | -1
