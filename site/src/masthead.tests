@@ -72,6 +72,13 @@ test "the arrow keys don't walk while a menu has them" {
   expect tab.is_disabled("Undo")
 }
 
+test "the keys still play after a second click on Daily" {
+  tab = open_tab("/")
+  walk(tab, ["Daily", "Daily"])
+  tab.press("h")
+  expect tab.count(css(".hint-lane")) == 1
+}
+
 test "a garbled link says so, and still gives a game" {
   tab = open_tab("/?village=tale-99")
   expect tab.has_text(role(:alert), "garbled") and title(tab) == "No. 1: Pass It On"
