@@ -65,11 +65,11 @@ test "the daily village changes overnight, even in a tab that stayed open" {
   expect tab.texts(css(".wanted .headline")) != yesterday
 }
 
-test "the arrow keys don't walk while a menu has them" {
+test "the keys don't play while a menu has them" {
   tab = open_tab("/")
   tab.click("Random")
-  tab.press("down")
-  expect tab.is_disabled("Undo")
+  tab.press(each("up", "down", "right", "h"))
+  expect tab.is_disabled("Undo") and tab.count(css(".hint-lane")) == 0
 }
 
 test "the keys still play after a second click on Daily" {
@@ -77,6 +77,23 @@ test "the keys still play after a second click on Daily" {
   walk(tab, ["Daily", "Daily"])
   tab.press("h")
   expect tab.count(css(".hint-lane")) == 1
+}
+
+test "the keys play wherever Tab takes the focus" {
+  tab = open_tab("/")
+
+  var has_reached_menu = false
+  for _ in 0..25 {
+    tab.press("tab")
+    if tab.is_focused("Random") { has_reached_menu = true }
+    tab.press("right")
+    expect tab.is_enabled("Undo")
+    tab.press("backspace")
+    expect tab.is_disabled("Undo")
+  }
+
+  // The focus starts just after the menu, so this has been all the way round.
+  expect has_reached_menu
 }
 
 test "a garbled link says so, and still gives a game" {
