@@ -42,5 +42,5 @@ main button:not(.plain, .ghost, .primary) { background: var(--sheet); }
 /* The comic is printed by itself, without the game behind it. */
 @media print {
   body { background: white; }
-  .page:has(.finale) > header, .game:has(.finale) > section { display: none; }
+  .page:has(.finale) .top, .game:has(.finale) > section { display: none; }
 }

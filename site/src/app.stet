@@ -23,13 +23,7 @@ live puzzle = @current.puzzle()
 
 view Layout(children: view()) {
   <div class="page light">
-    <Masthead current={@current}/>
-    if @linked is none {
-      <p class="alert warning" role="alert">
-        "That link got garbled on the way. Here's another village."
-      </p>
-    }
-    <main>children()</main>
+    children()
     <toasts.ToastList/>
     <tooltips.Tooltips/>
   </div>
@@ -37,5 +31,12 @@ view Layout(children: view()) {
 
 view Page() at "/" in Layout {
   <title>"By the Time It Arrives · {@current.title()}"</title>
-  <Game key={@current.id()} edition={@current} puzzle={@puzzle}/>
+  <Game key={@current.id()} edition={@current} puzzle={@puzzle}>
+    <Masthead current={@current}/>
+    if @linked is none {
+      <p class="alert warning" role="alert">
+        "That link got garbled on the way. Here's another village."
+      </p>
+    }
+  </Game>
 }

@@ -23,7 +23,8 @@ import ./village { Spot }
 
 const phone_width = 600
 
-pub view Game(edition: Edition, puzzle: Puzzle) {
+// `children` go above the game, so that its keys work while the focus is on one of them.
+pub view Game(edition: Edition, puzzle: Puzzle, children: view()) {
   // Each village has its own slot, so that two tabs can't overwrite each other's villages. The
   // usual notice of a failed save would cover a phone's map at every step.
   live saved_line = storage.slot("route-{edition.id()}", List<Spot>(), shows_notice: false)
@@ -108,62 +109,62 @@ pub view Game(edition: Edition, puzzle: Puzzle) {
     }
   }
 
-  <div
-    class="game"
-    on.keydown={if @listener.press(event, keys.commands) is some(order) { obey(order) }}
-  >
-    <section class="wanted">
-      <h2>"The headline you want"</h2>
-      <FrontPage headline={puzzle.headline} compared={@story}/>
-    </section>
-    <section class="latest">
-      <h2>"The rumor so far"</h2>
-      <LatestPanel fact={puzzle.fact} retellings={@retellings}/>
-    </section>
-    <section class="board">
-      // This takes the focus from the link that led here, so that the arrow keys work at once.
-      <h2 tabindex="-1" autofocus>{edition.title()}</h2>
-      <VillageMap
-        route={@route}
-        chart={@chart}
-        hint={@hint}
-        drag={edit @drag}
-        on.tap={tap(value)}
-        on.sweep={sweep(value)}
-      />
-      <p class="prompt" class.refused={@prompt is :refused(_)} role="status">
-        {@prompt.words(@route)}
-      </p>
-      <Tools
-        is_at_well={@route.spots.size == 1}
-        has_won={@has_won}
-        on.order={obey(value)}
-        on.read={@shows_finale = true}
-      />
-      if @saved_line.has_failed {
-        <p class="unsaved" role="status">"This browser can't save your route."</p>
+  <div on.keydown={if @listener.press(event, keys.commands) is some(order) { obey(order) }}>
+    <div class="top">children()</div>
+    <main class="game">
+      <section class="wanted">
+        <h2>"The headline you want"</h2>
+        <FrontPage headline={puzzle.headline} compared={@story}/>
+      </section>
+      <section class="latest">
+        <h2>"The rumor so far"</h2>
+        <LatestPanel fact={puzzle.fact} retellings={@retellings}/>
+      </section>
+      <section class="board">
+        // This takes the focus from the link that led here, so that the arrow keys work at once.
+        <h2 tabindex="-1" autofocus>{edition.title()}</h2>
+        <VillageMap
+          route={@route}
+          chart={@chart}
+          hint={@hint}
+          drag={edit @drag}
+          on.tap={tap(value)}
+          on.sweep={sweep(value)}
+        />
+        <p class="prompt" class.refused={@prompt is :refused(_)} role="status">
+          {@prompt.words(@route)}
+        </p>
+        <Tools
+          is_at_well={@route.spots.size == 1}
+          has_won={@has_won}
+          on.order={obey(value)}
+          on.read={@shows_finale = true}
+        />
+        if @saved_line.has_failed {
+          <p class="unsaved" role="status">"This browser can't save your route."</p>
+        }
+      </section>
+      <section class="cast">
+        <h2>"Who lives here"</h2>
+        <Cast
+          villagers={@route.village.doorsteps.values()}
+          tellers={@route.tellers()}
+          story={@story}
+        />
+      </section>
+      <section class="journey">
+        <h2>"How it got about"</h2>
+        <StripSoFar puzzle={puzzle} route={@route}/>
+      </section>
+      if @shows_finale {
+        <Finale
+          edition={edition}
+          puzzle={puzzle}
+          retellings={@retellings}
+          on.close={@shows_finale = false}
+        />
       }
-    </section>
-    <section class="cast">
-      <h2>"Who lives here"</h2>
-      <Cast
-        villagers={@route.village.doorsteps.values()}
-        tellers={@route.tellers()}
-        story={@story}
-      />
-    </section>
-    <section class="journey">
-      <h2>"How it got about"</h2>
-      <StripSoFar puzzle={puzzle} route={@route}/>
-    </section>
-    if @shows_finale {
-      <Finale
-        edition={edition}
-        puzzle={puzzle}
-        retellings={@retellings}
-        on.close={@shows_finale = false}
-      />
-    }
+    </main>
   </div>
 }
 
