@@ -1,6 +1,7 @@
 // A doorstep's stated change is what the page says of it, so every word of that is read back here.
 // Check a new word against habits.stet, which is what the villager is proved to do.
 import test_tabs { BrowserTab, css, open_tab }
+import ./game { steer }
 import ./story { animals, people }
 import ./tales
 import ./wording { sentence }
@@ -76,4 +77,10 @@ test "every arrow on a card points the way that the word changes" {
 
 test "the cards mark the story's person, animal and deed" {
   expect open_tab("/?village=tale-7").texts(css(".crib mark")) == ["hog", "missed", "mayor"]
+}
+
+test "a mega-whale is marked as one" {
+  tab = open_tab("/?village=tale-9")
+  steer(tab, tales.all[8].directions)
+  expect tab.texts(css(".crib mark")) == ["mega-whale", "tickled", "tickled"]
 }
