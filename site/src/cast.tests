@@ -1,7 +1,10 @@
 // A doorstep's stated change is what the page says of it, so every word of that is read back here.
 // Check a new word against habits.stet, which is what the villager is proved to do.
 import test_tabs { BrowserTab, css, open_tab }
+import ./app { rumor }
 import ./game { steer }
+import ./sound { FakeSpeaker }
+import ./speaker { Speaker }
 import ./story { animals, people }
 import ./tales
 import ./wording { sentence }
@@ -83,4 +86,22 @@ test "a mega-whale is marked as one" {
   tab = open_tab("/?village=tale-9")
   steer(tab, tales.all[8].directions)
   expect tab.texts(css(".crib mark")) == ["mega-whale", "tickled", "tickled"]
+}
+
+fn plural(word: Str) -> Text { Species.from_name(word)?.plural else "{word}s" }
+
+test "at every step of every tale, the cards mark just the words that the rumor has"
+    with Speaker = FakeSpeaker {} {
+  index = each(0..tales.all.size)
+  tab = open_tab("/?village=tale-{index + 1}")
+  listed = tab.texts(css(".crib")).join(" ").replace(",", "")
+  for direction in tales.all[index].directions.chars {
+    steer(tab, "{direction}")
+    said = rumor(tab)
+    expect tab.texts(css(".crib mark")).join(" ")
+      == listed.split(' ')
+        .list()
+        .filter(word => said.contains(" {word} ") or said.contains(" {plural(word)} "))
+        .join(" ")
+  }
 }
