@@ -1,7 +1,8 @@
 // The cards that state each villager's habit in full.
 import ./art/portraits { Portrait, color_of }
-import ./story { Creature, Deed, Rank, Species, Story }
+import ./story { Deed, Rank, Species, Story }
 import ./villagers { Villager, misheard, rhyme }
+import ./wording { noun }
 
 pub view Cast(villagers: [Villager], tellers: [Villager], story: Story) {
   <ul>
@@ -53,7 +54,7 @@ fn misheard_pairs() -> List<List<Text>> {
 
 // The words that are in the story now stand out.
 view Chains(chains: [List<Text>], link: Str, story: Story) {
-  in_play = [kind_of(story.doers.creature), kind_of(story.others.creature), story.deed.name]
+  in_play = [noun(story.doers.creature, 1), noun(story.others.creature, 1), "{story.deed.name}"]
 
   <p class="crib">
     for i, chain in chains key i {
@@ -66,11 +67,4 @@ view Chains(chains: [List<Text>], link: Str, story: Story) {
       </span>
     }
   </p>
-}
-
-fn kind_of(creature: Creature) -> Str {
-  match creature {
-    :animal(animal) => animal.species.name
-    :person(rank) => rank.name
-  }
 }

@@ -58,7 +58,7 @@ fn party_phrases(party: Party, compared: Party) -> List<Phrase> {
   parts
 }
 
-fn noun(creature: Creature, count: Count) -> Text {
+pub fn noun(creature: Creature, count: Count) -> Text {
   match creature {
     :person(rank) => if count == 1 { rank.name } else { "{rank.name}s" }
     :animal(animal) => {
