@@ -76,6 +76,7 @@ test "the Gazette prints whatever arrives, and a misprint can be taken back" {
   expect tab.texts(css(".journey .headline")) == ["One vicar carried two geese at the market"]
   expect tab.texts(css(".journey .stamp")) == ["Misprint"]
   expect prompt(tab).starts_with("Misprint! They ran “One vicar carried two geese at the market.”")
+  expect prompt(tab).ends_with("” Tap a corner of your line to back up.")
   tab.click("the Baker")
   expect prompt(tab) == "The Gazette is the last door. Back up to try another way."
   tab.click("Undo")
@@ -90,7 +91,7 @@ test "the page says when the line has shut itself in" {
   walk(tab, ["corner B2", "the Baker"])
   expect prompt(tab) == "The headline's red words are still missing from the rumor."
   tab.click("corner A1")
-  expect prompt(tab) == "Your line has cut you off from the Gazette. Tap it to back up."
+  expect prompt(tab) == "You're cut off from the Gazette. Tap a corner of your line to back up."
 }
 
 test "the cards state each habit, and follow the rumor" {
