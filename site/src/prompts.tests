@@ -20,3 +20,13 @@ test "from any line, the player is told that it's hopeless only if it is" {
     if prompt is :bound_to_spoil { expect not winners.any(winner => goes_on_from(winner, line)) }
   }
 }
+
+// The lanes between the corners take no taps, so that a finger can scroll there.
+test "from any line, advice to tap names a corner" {
+  puzzle = small_puzzles()[each(0..8)]
+  for line in every_line(puzzle.village()).filter(it => it.size > 1) {
+    route = route_along(puzzle.village(), line)
+    advice = next_step(puzzle, route, none, none).words(route).lower_ascii()
+    expect advice.contains("tap") == advice.contains("tap a corner")
+  }
+}
