@@ -19,6 +19,7 @@ pub type Prompt =
   | scoop
 
 pub const no_clear_way = "Your own line or someone's door is in the way."
+const how_to_back_up = "Tap a corner of your line to back up."
 
 pub table explain(refusal: Refusal) -> Str {
   :no_lane         => "No lane runs that way."
@@ -47,13 +48,13 @@ pub fn Prompt.words(self, route: Route) -> Text {
       "Drag or tap a route from the well to the Gazette. Everyone you pass retells the story."
     :refused(reason) => reason
     :hinted(hint) => whisper(hint, route)
-    :cut_off => "Your line has cut you off from the Gazette. Tap it to back up."
+    :cut_off => "You're cut off from the Gazette. {how_to_back_up}"
     :words_missing => "The headline's red words are still missing from the rumor."
     :word_too_many(word) => "So close! But the rumor has picked up an extra “{word}.”"
     :right_story => "That's the story! Now get it to the Gazette unspoiled."
     :bound_to_spoil =>
       "That's the story, but every way on to the Gazette would spoil it. Back up and try another."
-    :misprint(story) => "Misprint! They ran “{sentence(story)}.” Tap your line to back up."
+    :misprint(story) => "Misprint! They ran “{sentence(story)}.” {how_to_back_up}"
     :scoop => "Scoop! The Gazette printed your headline, word for word."
   }
 }
