@@ -95,13 +95,11 @@ test "at every step of every tale, the cards mark just the words that the rumor 
   index = each(0..tales.all.size)
   tab = open_tab("/?village=tale-{index + 1}")
   listed = tab.texts(css(".crib")).join(" ").replace(",", "")
+  words = listed.split(' ').list()
   for direction in tales.all[index].directions.chars {
     steer(tab, "{direction}")
     said = rumor(tab)
-    expect tab.texts(css(".crib mark")).join(" ")
-      == listed.split(' ')
-        .list()
-        .filter(word => said.contains(" {word} ") or said.contains(" {plural(word)} "))
-        .join(" ")
+    in_rumor = words.filter(word => said.contains(" {word} ") or said.contains(" {plural(word)} "))
+    expect tab.texts(css(".crib mark")).join(" ") == in_rumor.join(" ")
   }
 }
