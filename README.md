@@ -30,10 +30,13 @@ These are proved as well:
 
 - **A tap** ends the line at the corner that was tapped, or is refused and changes nothing. A tap on the line always cuts it back, and one elsewhere adds no doorstep but the one that was tapped. That it takes the shortest clear way, and is refused only if there's none, is only tested.
 - **A step by drag or arrow key** rubs out the last lane if it retraces it, and otherwise is taken just when it's legal. Working out which corner was meant is only tested.
-- **A hint** leads on to a winning route, and only a player who has won gets none. That the search always finds one, keeps all of the line that it can and heads for the nearest win is only tested.
-- **A headline has a red word** just when it says something that the rumor doesn't, and comparing the two gives "That's the story!" just when they're the same. Which words are red, and when that prompt is shown, is only tested.
+- **A hint** leads on to a winning route, and only a player who has won gets none. It's kept while the player goes back to where it starts, and still leads to that win. That the search always finds one, says "This line can't win" only when that's so, keeps all of the line that it can and heads for the nearest win is only tested.
+- **A headline has a red word** just when it says something that the rumor doesn't. Which words are red is only tested.
+- **The prompt under the map** announces a scoop just when the player has won. It sends them on to the Gazette only if they have the headline and can still win. Its words, and when each of the other prompts is chosen, are only tested.
+- **A saved line** is walked again in full if it's legal, and never gives an illegal route. Saving it, and reading it back for the right village, is only tested.
+- **No note is played** unless the browser has just been asked, and allows sound. The asking itself was only tried by hand.
 
-The tests of taps and hints try every line that can be drawn in eight small villages, against a plain model.
+The tests of taps, hints and prompts try every line that can be drawn in eight small villages, against a plain model.
 
 The proofs are about calls that return, so they don't rule out a panic. Indexes, overflow, and that a puzzle's route reaches the last door are checked at run time wherever they aren't proved. No proof is about what's on the screen, or about which values the page hands to these rules. These are only tested: the wording, the drawn line, houses, numbers and ticks, the pictures' contents, saved wins, printing and the fit on a phone. The art was only looked at, and the sound hasn't been listened to.
 
@@ -43,6 +46,9 @@ The proofs are about calls that return, so they don't rule out a panic. Indexes,
 - The widow swaps the two parties whole, with their numbers, hats and drink.
 - Touching your own line counts as crossing it.
 - The wrong story still gets its comic, stamped as a misprint, and you can back up from there.
+- A village keeps one line. Start over, or a tap that cuts the line back, can't be undone. If a village is open in two tabs, the later move is kept.
+- A made-up village may have a house that no finished route can pass, as `village-33` does. That's about 3% of villages and 1% of towns. They can all be won.
+- Only the tales get a tick for a win.
 
 ## The code
 
@@ -53,7 +59,7 @@ It's all in site/src, with each file's tests and styles beside it. model.tests h
 | The rules | story, villagers, habits, village, route, puzzle |
 | Puzzles to play | tales, generator, search, edition |
 | Words, gestures and geometry | wording, prompts, moves, keys, chart |
-| The page | app, masthead, game, map, tools, cast, comic, gazette, finale, help, progress, sound |
+| The page | app, masthead, game, map, tools, cast, comic, gazette, finale, help, progress, sound, speaker |
 | The drawings | art/ |
 
 Of Stet's parts, it uses the look, icons, dialog, menus, toasts, tooltips and shortcuts. It leaves out extra/undo, since a route is its own history; extra/zoomable, since a drag on the map has to draw and not pan; and widgets/tabs, since each tale is a link with an address of its own, and the arrow keys are for walking.
