@@ -34,7 +34,7 @@ These are proved as well:
 - **A headline has a red word** just when it says something that the rumor doesn't. Which words are red is only tested.
 - **The prompt under the map** announces a scoop just when the player has won. It sends them on to the Gazette only if they have the headline and can still win. Its words, and when each of the other prompts is chosen, are only tested.
 - **A saved line** is walked again in full if it's legal, and never gives an illegal route. Saving it, and reading it back for the right village, is only tested.
-- **No note is played** unless the browser has just been asked, and allows sound. The asking itself was only tried by hand.
+- **No note is played** unless the browser has just been asked, and allows sound. That proof rests on Stet's experimental model of a page, and the asking itself was only tried by hand.
 
 The tests of taps, hints and prompts try every line that can be drawn in eight small villages, against a plain model.
 
