@@ -2,7 +2,7 @@
 
 A puzzle about gossip. "One vicar carried two hares" leaves the village well, and you want the Gazette to print "Four geese carried two vicars". Draw the rumor's route along the lanes. The baker doubles every number, the widow swaps who did what to whom, the twins make every animal bigger, and ten more villagers have habits of their own. The journey is drawn as a comic strip as you go.
 
-There are ten tales, a village of the day, and random villages in three sizes. Each has a link to share, and a winning comic can be printed. The browser remembers your wins, the sound setting and your latest line in each village, so a winning comic can be read again until you redraw it.
+There are ten tales, a village of the day, and random villages in three sizes. Each has a link to share, and a winning comic can be printed. The browser remembers your wins, the sound setting, and each village's line and what was rubbed out of it, so a winning comic can be read again until you draw another lane there.
 
 It's written in Stet, in HTML and SVG. Stet's pages are experimental, and this one has only been tried in Chromium.
 
@@ -15,6 +15,7 @@ It's written in Stet, in HTML and SVG. Stet's pages are experimental, and this o
 
 - Drag from the well along the lanes, or use the arrow keys. Or tap a corner or a house, and the line runs there without passing anyone else's door.
 - Retrace the line, or tap one of its corners, to back up. Backspace undoes a step, R starts over and H gives a hint.
+- Redo, or Y, puts back all that you've rubbed out since you last drew a lane.
 - The headline's red words are those that the rumor still lacks. The villagers' cards say just what each will do.
 
 ## The rules, and what's proved
@@ -40,15 +41,24 @@ The tests of taps, hints and prompts try every line that can be drawn in eight s
 
 The proofs are about calls that return, so they don't rule out a panic. Indexes, overflow, and that a puzzle's route reaches the last door are checked at run time wherever they aren't proved. No proof is about what's on the screen, or about which values the page hands to these rules. These are only tested: the wording, the drawn line, houses, numbers and ticks, the pictures' contents, saved wins, printing and the fit on a phone. The art was only looked at, and the sound hasn't been listened to.
 
+## What the owner has decided
+
+- **Redo puts back the whole line,** as it stood just after the player last drew a lane in that village, whatever mix of Start over, taps, Undo and retracing took it off. It clears a hint or a complaint.
+- **Drawing a lane leaves nothing to redo,** even if it's the lane that was just rubbed out. Redo is then disabled, and Y does nothing. A refused move, a hint, a reload or a visit to another village loses nothing.
+- **Redo only ever gives a legal line through this village, which begins with the line on the map,** even if what was saved has been damaged.
+- **A winning line that's put back is a win,** but plays no fanfare, and its comic doesn't open by itself.
+- **A village has a tick beside its title just when this browser has won it,** whatever its line is now. The Daily button has one just when the village for the player's own date has been won, and loses it within a minute of midnight.
+- /index.html gives the same game as /, and honors `?village=`.
+- Touching your own line counts as crossing it.
+- A house that no finished route can pass is a fair decoy. `village-33` has one, as do about 3% of villages and 1% of towns. They can all be won.
+
 ## Where the brief was silent
 
 - The twins turn a whale into a mega-whale, so there's always a bigger animal. The butler stops at king and the matchmaker at marriage, as their cards say.
 - The widow swaps the two parties whole, with their numbers, hats and drink.
-- Touching your own line counts as crossing it.
 - The wrong story still gets its comic, stamped as a misprint, and you can back up from there.
-- A village keeps one line. Start over, or a tap that cuts the line back, can't be undone. If a village is open in two tabs, the later move is kept.
-- A made-up village may have a house that no finished route can pass, as `village-33` does. That's about 3% of villages and 1% of towns. They can all be won.
-- Only the tales get a tick for a win.
+- A village keeps one line. If it's open in two tabs, each has its own line and its own Redo, and those of the later move are kept.
+- A saved line that has nothing to redo saved with it counts as just drawn. A damaged one is kept as far as it's legal, and so is a damaged Redo.
 
 ## The code
 
