@@ -104,3 +104,10 @@ test "a garbled link says so, and still gives a game" {
   tab.press("right")
   expect rumor(tab) == "Two mayors carried six frogs by the pond"
 }
+
+test "/index.html opens the first tale, or the village that it names" {
+  expect title(open_tab("/index.html")) == "No. 1: Pass It On"
+  tab = open_tab("/index.html?village=tale-3")
+  expect title(tab) == "No. 3: The Second Post"
+  expect tab.texts(css(".wanted .headline")) == ["Eight frogs carried two mayors by the pond"]
+}
