@@ -1,5 +1,8 @@
 import test_tabs { BrowserTab, css, open_blank_tab, open_tab, role, wait }
 import ./app { rumor, walk }
+import ./game { steer }
+import ./sound { FakeSpeaker }
+import ./speaker { Speaker }
 
 with test_tabs
 
@@ -110,4 +113,24 @@ test "/index.html opens the first tale, or the village that it names" {
   tab = open_tab("/index.html?village=tale-3")
   expect title(tab) == "No. 3: The Second Post"
   expect tab.texts(css(".wanted .headline")) == ["Eight frogs carried two mayors by the pond"]
+}
+
+// The screen's first line is its address.
+fn shown(tab: BrowserTab) -> Text { tab.screen().lines()[1..].join("\n") }
+
+// A host sends the page for both of these paths.
+test "whatever the query, /index.html shows and plays the same game as /"
+    with Speaker = FakeSpeaker {} {
+  query = each("", "?from=a-friend", "?village=daily-2027-01-08", "?village=hamlet-3", "?village=x")
+  tabs = [open_tab("/{query}"), open_tab("/index.html{query}", browser: "friend")]
+  expect shown(tabs[1]) == shown(tabs[0]) and tabs[1].title() == tabs[0].title()
+  for tab in tabs {
+    steer(tab, "ne")
+    tab.click("No. 4: Rhyme and Reason")
+    expect title(tab) == "No. 4: Rhyme and Reason"
+    tab.back()
+    expect tab.is_enabled("Undo")
+  }
+
+  expect shown(tabs[1]) == shown(tabs[0])
 }
