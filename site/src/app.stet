@@ -29,7 +29,11 @@ view Layout(children: view()) {
   </div>
 }
 
-view Page() at "/" in Layout {
+view Page() at "/" in Layout { <CurrentGame/> }
+
+view IndexPage() at "/index.html" in Layout { <CurrentGame/> }
+
+view CurrentGame() {
   <title>"By the Time It Arrives · {@current.title()}"</title>
   <Game key={@current.id()} edition={@current} puzzle={@puzzle}>
     <Masthead current={@current}/>
