@@ -31,6 +31,19 @@ main button:not(.plain, .ghost), a.button {
 
 main button:not(.plain, .ghost, .primary) { background: var(--sheet); }
 
+/* The tick of a village that's been won. Each view says where it goes. */
+.won::after {
+  content: "✓";
+  display: inline-block;
+  width: 14px;
+  border-radius: 50%;
+  background: var(--green);
+  color: white;
+  font: bold 10px/14px var(--font-sans);
+  letter-spacing: 0;
+  text-align: center;
+}
+
 /* Every drawing has this outline, unless a shape sets its own. */
 .ink { fill: none; stroke: var(--ink); stroke-width: 2.5; stroke-linecap: round; stroke-linejoin: round; }
 .ink text { stroke: none; text-anchor: middle; }

@@ -20,6 +20,7 @@ h2 {
 .latest { grid-area: latest; --speech-size: 18px; }
 .board { grid-area: board; }
 .board h2 { color: var(--ink); text-align: center; margin-bottom: 8px; outline: none; }
+.board .won::after { margin-left: 6px; vertical-align: top; }
 .cast { grid-area: cast; }
 .journey { grid-area: journey; margin-top: 8px; padding-top: 14px; border-top: 4px double var(--ink); }
 .journey h2 { margin-bottom: 12px; text-align: center; }

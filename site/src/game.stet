@@ -121,8 +121,7 @@ pub view Game(edition: Edition, puzzle: Puzzle, children: view()) {
         <LatestPanel fact={puzzle.fact} retellings={@retellings}/>
       </section>
       <section class="board">
-        // This takes the focus from the link that led here, so that the arrow keys work at once.
-        <h2 tabindex="-1" autofocus>{edition.title()}</h2>
+        <VillageTitle edition={edition}/>
         <VillageMap
           route={@route}
           chart={@chart}
@@ -166,6 +165,14 @@ pub view Game(edition: Edition, puzzle: Puzzle, children: view()) {
       }
     </main>
   </div>
+}
+
+view VillageTitle(edition: Edition) {
+  is_won = progress.has_won(edition)
+  label = progress.spoken_name(edition.title(), is_won)
+
+  // This takes the focus from the link that led here, so that the arrow keys work at once.
+  <h2 tabindex="-1" autofocus class.won={is_won} aria-label={label}>{edition.title()}</h2>
 }
 
 view LatestPanel(fact: Story, retellings: [Retelling]) {

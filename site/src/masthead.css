@@ -31,18 +31,7 @@ nav a:hover { border-color: var(--ink); }
 nav a.won { border-color: var(--green); background: #dcebc0; }
 nav a[aria-current] { border-color: var(--ink); background: var(--ink); color: var(--paper); }
 
-nav a.won::after {
-  content: "✓";
-  position: absolute;
-  top: -7px;
-  right: -5px;
-  width: 14px;
-  border-radius: 50%;
-  background: var(--green);
-  color: white;
-  font: bold 10px/14px var(--font-sans);
-  text-align: center;
-}
+.won::after { position: absolute; top: -7px; right: -5px; }
 
 .extras { display: flex; }
 

@@ -16,7 +16,7 @@ pub view Masthead(current: Edition) {
         <a
           href={tale.link()}
           class.won={is_won}
-          aria-label={if is_won { "{tale.title()} (won)" } else { tale.title() }}
+          aria-label={progress.spoken_name(tale.title(), is_won)}
           aria-current={if tale == current { "page" }}
           data-tip={tale.title()}
         >

@@ -6,7 +6,7 @@ import ./speaker { Speaker }
 
 with test_tabs
 
-fn title(tab: BrowserTab) -> Text { tab.texts(css(".board h2")).join("|") }
+pub fn title(tab: BrowserTab) -> Text { tab.texts(css(".board h2")).join("|") }
 
 test "a win is ticked off, and the next visit opens at the next tale" {
   tab = open_tab("/")

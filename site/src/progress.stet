@@ -10,6 +10,11 @@ live saved = storage.slot("progress", Progress {})
 
 pub fn has_won(edition: Edition) -> Bool { @saved.value.won.has(edition.id()) }
 
+// A tick is only drawn, so this says it to a screen reader.
+pub fn spoken_name(name: Str, is_won: Bool) -> Text {
+  if is_won { "{name} (won)" } else { name }
+}
+
 pub fn first_unwon_tale() -> Edition? { every_tale().first_where(tale => not has_won(tale)) }
 
 pub fn record_win(edition: Edition) {

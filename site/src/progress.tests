@@ -1,7 +1,8 @@
-import test_tabs { css, open_blank_tab, open_tab, wait }
+import test_tabs { BrowserTab, css, open_blank_tab, open_tab, wait }
 import ./app { rumor }
 import ./game { steer }
 import ./map { Key }
+import ./masthead { title }
 import ./sound { FakeSpeaker }
 import ./speaker { Speaker }
 import ./tales
@@ -16,6 +17,30 @@ test "wins that an earlier visit saved still count, and aren't saved twice" {
   steer(tab, tales.all[0].directions)
   expect tab.texts(css(".journey .stamp")) == ["Scoop!"]
   expect tab.stored(:local, "progress") == `{"won":["tale-1","daily-2027-01-08","tale-3"]}`
+}
+
+// Whether the title shows a tick, which a screen reader has to agree with.
+pub fn has_tick(tab: BrowserTab) -> Bool {
+  is_drawn = tab.count(css(".board > h2.won")) == 1
+  expect tab.name_of(css(".board > h2")) == title(tab) + (if is_drawn { " (won)" } else { "" })
+  is_drawn
+}
+
+test "a title has a tick just when that village's win was saved" {
+  won = ["tale-3", "daily-2027-01-08", "hamlet-3"]
+  unwon = ["tale-1", "daily-2027-01-07", "village-20270108", "hamlet-30", "village-3"]
+  tab = open_blank_tab()
+  tab.store(:local, "progress", `{"won":["tale-3","daily-2027-01-08","hamlet-3"]}`)
+  for id in won[..] + unwon {
+    tab.visit("/?village={id}")
+    expect has_tick(tab) == won.has(id)
+  }
+}
+
+test "a misprint earns no tick" with Speaker = FakeSpeaker {} {
+  tab = open_tab("/")
+  steer(tab, "eee")
+  expect tab.texts(css(".journey .stamp")) == ["Misprint"] and not has_tick(tab)
 }
 
 test "two tabs that are played side by side keep each other's wins" {
