@@ -3,6 +3,7 @@ import ./app { rumor }
 import ./game { steer }
 import ./map { Key }
 import ./masthead { title }
+import ./prompts { spot_name }
 import ./sound { FakeSpeaker }
 import ./speaker { Speaker }
 import ./tales
@@ -35,6 +36,35 @@ test "a title has a tick just when that village's win was saved" {
     tab.visit("/?village={id}")
     expect has_tick(tab) == won.has(id)
   }
+}
+
+test "a won hamlet keeps its tick, and doesn't share it with another of the same name"
+    with Speaker = FakeSpeaker {} {
+  tab = open_tab("/?village=hamlet-3")
+  steer(tab, "nneees")
+  expect tab.texts(css(".journey .headline")) == ["Two kings carried four whales at the market"]
+  tab.click("Start over")
+  tab.reload()
+  expect title(tab) == "The hamlet of Upper Earshot" and has_tick(tab)
+  tab.visit("/?village=hamlet-59")
+  expect title(tab) == "The hamlet of Upper Earshot" and not has_tick(tab)
+  expect tab.is_disabled("Undo")
+}
+
+test "a win in every kind of village is remembered without its line" with Speaker = FakeSpeaker {} {
+  set_time_limit(120s)
+  id = each("tale-2", "daily-2027-01-07", "hamlet--1", "village-33", "town-0")
+  solution = (Edition.from_id(id) else panic("the link isn't read")).puzzle().solution
+  (tab, onlooker) = (open_tab("/?village={id}"), open_tab("/?village={id}"))
+  for spot in solution.spots[1..] {
+    expect not has_tick(tab)
+    tab.press_in(spot_name(solution.village, spot), "enter")
+  }
+
+  expect has_tick(tab) and has_tick(onlooker)
+  tab.press("r")
+  tab.reload()
+  expect has_tick(tab) and tab.is_disabled("Undo")
 }
 
 test "a misprint earns no tick" with Speaker = FakeSpeaker {} {
