@@ -1,6 +1,8 @@
+import clock { FakeRandom }
 import test_tabs { BrowserTab, css, open_blank_tab, open_tab, role, wait }
 import ./app { rumor, walk }
 import ./game { steer }
+import ./prompts { spot_name }
 import ./sound { FakeSpeaker }
 import ./speaker { Speaker }
 
@@ -133,4 +135,46 @@ test "whatever the query, /index.html shows and plays the same game as /"
   }
 
   expect shown(tabs[1]) == shown(tabs[0])
+}
+
+fn map_of(tab: BrowserTab) -> (Text?, Text?, List<Text>) {
+  (tab.attribute(css(".lane"), "d"), tab.attribute(css(".route"), "d"), tab.texts(css(".house")))
+}
+
+// Each of these tabs draws the same random numbers.
+fn open_seeded_tab(address: Str, browser: Str) -> BrowserTab {
+  with Random = FakeRandom() { open_tab(address, browser: browser) }
+}
+
+// The names repeat every 56 seeds. A doorstep's mutter would use up random numbers, so this finds a
+// village whose first lane can lead to a plain corner, and names that corner.
+fn find_namesake(scale: Scale, seed: Int) -> (Edition, Text) {
+  namesake = Edition.made_up(scale, seed + 56)
+  village = namesake.puzzle().village()
+  quiet = village.neighbors(village.well).first_where(spot => village.is_plain_corner(spot))
+  corner = quiet else return find_namesake(scale, seed + 56)
+  (namesake, spot_name(village, corner))
+}
+
+test "a line doesn't follow Random to another village of the same name"
+    with Speaker = FakeSpeaker {} {
+  set_time_limit(120s)
+  scale = Scale.all[each(0..Scale.all.size)]
+  menu_choice = "A {scale.name} of {scale.houses} gossips"
+  scout = open_seeded_tab("/", "scout")
+  walk(scout, ["Random", menu_choice])
+  seed = scout.address().cut('-').1?.to_int() else panic("the address has no seed")
+
+  (namesake, corner) = find_namesake(scale, seed)
+  tab = open_seeded_tab("{namesake.link()}", "player")
+  tab.press_in(corner, "enter")
+  expect tab.is_enabled("Undo") and title(tab) == title(scout)
+  first_map = map_of(tab)
+
+  walk(tab, ["Random", menu_choice])
+  expect tab.address() == scout.address()
+  expect tab.is_disabled("Undo")
+  expect map_of(tab) == map_of(scout)
+  tab.back()
+  expect map_of(tab) == first_map
 }
