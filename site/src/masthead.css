@@ -34,6 +34,8 @@ nav a[aria-current] { border-color: var(--ink); background: var(--ink); color: v
 .won::after { position: absolute; top: -7px; right: -5px; }
 
 .extras { display: flex; }
+.daily { position: relative; }
+.daily.won::after { top: -1px; right: -2px; }
 
 @media (max-width: 900px) {
   header { gap: 4px 0; margin-bottom: 10px; }

@@ -8,6 +8,18 @@ import ./generator { Scale }
 import ./progress
 
 pub view Masthead(current: Edition) {
+  var today = locale.local_date(Clock.now())
+
+  live has_won_today = @today is some(date) and progress.has_won(Edition.daily(date))
+
+  // One long sleep until midnight would miss a closed laptop, or a change of clock or time zone.
+  task follow_date {
+    loop {
+      await sleep(30s)
+      @today = locale.local_date(Clock.now())
+    }
+  }
+
   <header>
     <h1>"By the Time " <em>"It Arrives"</em></h1>
     <nav aria-label="Tales">
@@ -25,7 +37,14 @@ pub view Masthead(current: Edition) {
       }
     </nav>
     <div class="extras">
-      <button class="ghost" on.click={visit_daily()}><Icon name={icons.calendar}/>"Daily"</button>
+      <button
+        class="ghost daily"
+        class.won={@has_won_today}
+        aria-label={progress.spoken_name("Daily", @has_won_today)}
+        on.click={visit_daily()}
+      >
+        <Icon name={icons.calendar}/>"Daily"
+      </button>
       <menus.Menu class="ghost">
         view label() { <Icon name={icons.dices}/>"Random" }
         for scale in Scale.all {

@@ -1,7 +1,8 @@
-import clock { FakeRandom }
+import clock { FakeClock, FakeRandom }
 import test_tabs { BrowserTab, css, open_blank_tab, open_tab, role, wait }
 import ./app { rumor, walk }
 import ./game { steer }
+import ./progress { has_tick }
 import ./prompts { spot_name }
 import ./sound { FakeSpeaker }
 import ./speaker { Speaker }
@@ -53,9 +54,7 @@ test "a shared link opens its own puzzle in the browser, however large its seed"
 // A test's clock starts just after 09:00 UTC on 2027-03-01.
 test "the daily village is the one for the player's own date" {
   (zone, date) = each(("Europe/London", "2027-03-01"), ("Pacific/Honolulu", "2027-02-28"))
-  tab = open_blank_tab()
-  tab.set_time_zone(zone)
-  tab.visit("/")
+  tab = open_in_zone(zone, "/")
   tab.click("Daily")
   expect tab.address() == "/?village=daily-{date}"
 }
@@ -68,6 +67,65 @@ test "the daily village changes overnight, even in a tab that stayed open" {
   tab.click("Daily")
   expect title(tab).starts_with("The Daily Rumor")
   expect tab.texts(css(".wanted .headline")) != yesterday
+}
+
+// This is 23:50 UTC on 2027-01-08.
+const late_evening_ms = 1_799_452_200_000
+
+fn open_in_zone(zone: Str, address: Str) -> BrowserTab {
+  tab = open_blank_tab()
+  tab.set_time_zone(zone)
+  tab.visit(address)
+  tab
+}
+
+// Whether the Daily button shows a tick, which a screen reader has to agree with.
+fn daily_has_tick(tab: BrowserTab) -> Bool {
+  is_drawn = tab.count(css(".daily.won")) == 1
+  expect tab.name_of(css(".daily")) == (if is_drawn { "Daily (won)" } else { "Daily" })
+  is_drawn
+}
+
+test "today's win ticks the Daily button until midnight, and the village's title for good"
+    with Speaker = FakeSpeaker {}, Clock = FakeClock { ms: late_evening_ms } {
+  tab = open_in_zone("Europe/London", "/")
+  tab.click("Daily")
+  expect not has_tick(tab) and not daily_has_tick(tab)
+  steer(tab, "eeneesswwwwseeee")
+  expect tab.texts(css(".journey .headline"))
+    == ["Two bears in top hats hatched six geese by the pond"]
+  expect has_tick(tab) and daily_has_tick(tab)
+  tab.click("Start over")
+  tab.reload()
+  wait(9m)
+  expect has_tick(tab) and daily_has_tick(tab)
+  wait(2m)
+  expect has_tick(tab) and not daily_has_tick(tab)
+}
+
+test "a win in yesterday's village doesn't tick the Daily button"
+    with Speaker = FakeSpeaker {}, Clock = FakeClock { ms: late_evening_ms } {
+  tab = open_in_zone("Europe/London", "/?village=daily-2027-01-07")
+  steer(tab, "eswseseenenn")
+  expect tab.texts(css(".journey .headline")) == ["Eleven geese watched four mayors at sea"]
+  expect has_tick(tab) and not daily_has_tick(tab)
+}
+
+test "the Daily button's tick follows the player's own date, even in a hidden tab"
+    with Clock = FakeClock { ms: late_evening_ms } {
+  (zone, date, later_date) = each(
+    ("Europe/London", "2027-01-08", "2027-01-09"),
+    ("Pacific/Honolulu", "2027-01-08", "2027-01-08"),
+    ("Asia/Tokyo", "2027-01-09", "2027-01-09"),
+  )
+  won = each("2027-01-08", "2027-01-09")
+  tab = open_in_zone(zone, "/")
+  tab.store(:local, "progress", "\{\"won\":[\"daily-{won}\"]}")
+  expect daily_has_tick(tab) == (won == date)
+  tab.hide()
+  wait(11m)
+  tab.show()
+  expect daily_has_tick(tab) == (won == later_date)
 }
 
 test "the keys don't play while a menu has them" {
