@@ -14,22 +14,26 @@ import ./moves { NoClearWay }
 import ./progress
 import ./prompts
 import ./puzzle { Puzzle, Retelling, journey, rumor }
-import ./route { Refusal, Route, retrace }
+import ./route { Refusal, Route }
 import ./search { Hint }
 import ./sound
 import ./story { Story }
 import ./tools { Tools }
+import ./trail { Trail }
 import ./village { Spot }
 
 const phone_width = 600
 
 // `children` go above the game, so that its keys work while the focus is on one of them.
 pub view Game(edition: Edition, puzzle: Puzzle, children: view()) {
-  // Each village has its own slot, so that two tabs can't overwrite each other's villages. The
+  // Each village has its own slots, so that two tabs can't overwrite each other's villages. The
   // usual notice of a failed save would cover a phone's map at every step.
   live saved_line = storage.slot("route-{edition.id()}", List<Spot>(), shows_notice: false)
-  var route = retrace(puzzle.village(), @saved_line.value)
-  var has_moved = false
+  live saved_drawn = storage.slot("drawn-{edition.id()}", List<Spot>(), shows_notice: false)
+  var trail = Trail(puzzle.village(), @saved_line.value, @saved_drawn.value)
+
+  // The line was put back, by Redo or from an earlier visit.
+  var is_restored = true
 
   // Why the latest move was refused, if it was.
   var complaint: Text? = none
@@ -38,6 +42,7 @@ pub view Game(edition: Edition, puzzle: Puzzle, children: view()) {
   var shows_finale = false
   var listener = shortcuts.Listener()
 
+  live route = @trail.route
   live chart = Chart(puzzle.village(), viewport.width <= phone_width)
   live story = rumor(puzzle.fact, @route)
   live retellings = journey(puzzle.fact, @route)
@@ -57,8 +62,8 @@ pub view Game(edition: Edition, puzzle: Puzzle, children: view()) {
     await until @drag is none
     progress.record_win(edition)
 
-    // A win that an earlier visit left here isn't news.
-    if not @has_moved { return }
+    // A win that was put back isn't news.
+    if @is_restored { return }
     sound.fanfare()
     await sleep(600ms)
 
@@ -72,7 +77,7 @@ pub view Game(edition: Edition, puzzle: Puzzle, children: view()) {
     @hint = search.hint(puzzle, @route)
   }
 
-  // Every change to the route comes through here.
+  // Every change to the route but Redo comes through here.
   fn try_move(move: fn(edit Route) fails Refusal | NoClearWay) {
     var moved = copy @route
     @complaint = none
@@ -85,9 +90,24 @@ pub view Game(edition: Edition, puzzle: Puzzle, children: view()) {
 
     if moved.spots == @route.spots { return }
     if @hint is some(advice) and not advice.outlasts(@route, moved) { @hint = none }
-    @saved_line.set(moved.spots)
-    @route = moved
-    @has_moved = true
+    @trail.move_to(moved)
+    @is_restored = false
+    save()
+  }
+
+  fn redo() {
+    if not @trail.can_redo() { return }
+    @complaint = none
+    @hint = none
+    @trail.redo()
+    @is_restored = true
+    save()
+  }
+
+  // Both are saved every time, so that one tab's line is never paired with another's Redo.
+  fn save() {
+    @saved_line.set(@trail.route.spots)
+    @saved_drawn.set(@trail.last_drawn.spots)
   }
 
   fn tap(spot: Spot) { try_move(line => moves.tap(edit line, spot)) }
@@ -105,6 +125,7 @@ pub view Game(edition: Edition, puzzle: Puzzle, children: view()) {
       :walk(heading) => slide(@chart.beside(@route.tip(), heading))
       :hint => give_hint()
       :undo => tap(@route.spots[max(0, @route.spots.size - 2)])
+      :redo => redo()
       :start_over => tap(@route.village.well)
     }
   }
@@ -135,11 +156,12 @@ pub view Game(edition: Edition, puzzle: Puzzle, children: view()) {
         </p>
         <Tools
           is_at_well={@route.spots.size == 1}
+          can_redo={@trail.can_redo()}
           has_won={@has_won}
           on.order={obey(value)}
           on.read={@shows_finale = true}
         />
-        if @saved_line.has_failed {
+        if @saved_line.has_failed or @saved_drawn.has_failed {
           <p class="unsaved" role="status">"This browser can't save your route."</p>
         }
       </section>

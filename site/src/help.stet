@@ -16,6 +16,7 @@ pub view Help(on.close) {
       <li>
         "Tap a corner of your line, or retrace it, to back up. Any route that prints the headline wins."
       </li>
+      <li>"Redo puts back all that you've rubbed out since you last drew a lane."</li>
     </ol>
     <shortcuts.Sheet class="wide-only" commands={keys.commands}/>
     <footer><button class="primary" on.click={on.close()}>"Got it"</button></footer>

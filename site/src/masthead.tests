@@ -231,7 +231,7 @@ test "a line doesn't follow Random to another village of the same name"
 
   walk(tab, ["Random", menu_choice])
   expect tab.address() == scout.address()
-  expect tab.is_disabled("Undo")
+  expect tab.is_disabled("Undo") and tab.is_disabled("Redo")
   expect map_of(tab) == map_of(scout)
   tab.back()
   expect map_of(tab) == first_map

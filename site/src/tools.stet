@@ -4,12 +4,15 @@ import ./help { Help }
 import ./keys { Order }
 import ./sound
 
-pub view Tools(is_at_well: Bool, has_won: Bool, on.order: Order, on.read) {
+pub view Tools(is_at_well: Bool, can_redo: Bool, has_won: Bool, on.order: Order, on.read) {
   var shows_help = false
 
   <div class="tools">
     <button disabled={is_at_well} on.click={on.order(:undo)}>
       <Icon name={icons.undo_2}/>"Undo"
+    </button>
+    <button disabled={not can_redo} on.click={on.order(:redo)}>
+      <Icon name={icons.redo_2}/>"Redo"
     </button>
     <button disabled={is_at_well} on.click={on.order(:start_over)}>
       <Icon name={icons.rotate_ccw}/>"Start over"
