@@ -155,6 +155,25 @@ test "a winning drag may overshoot, and is celebrated only when it's let go" {
   expect tab.count(css("dialog")) == 1
 }
 
+test "a drag that brushes the last door and goes back hasn't won until it's redone" {
+  tab = start_drag()
+  move_to(tab, [(0, 0), (1, 0), (1, 2), (2, 2), (2, 1), (3, 1), (2, 1), (2, 2)])
+  tab.pointer_up()
+  expect drawn(tab) == "A2 A1 B1 B2 B3 C3" and tab.count(css(".won")) == 0
+  tab.click("Redo")
+  wait(1s)
+  expect drawn(tab) == "A2 A1 B1 B2 B3 C3 C2 D2" and tab.count(css("dialog")) == 0
+  expect tab.texts(css(".won")) == ["1", "No. 1: Pass It On"]
+}
+
+test "a lane that's dragged again leaves nothing to redo" {
+  tab = start_drag()
+  move_to(tab, [(0, 0), (2, 0), (0, 0)])
+  expect tab.is_enabled("Redo")
+  move_to(tab, [(1, 0)])
+  expect drawn(tab) == "A2 A1 B1" and tab.is_disabled("Redo")
+}
+
 test "a winner who overshoots by a key, or onto their own line, isn't told to try another way" {
   tab = start_drag()
   move_to(tab, [(0, 0), (1, 0), (1, 2), (2, 2), (2, 0), (3, 0), (3, 1)])

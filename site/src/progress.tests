@@ -7,6 +7,7 @@ import ./prompts { spot_name }
 import ./sound { FakeSpeaker }
 import ./speaker { Speaker }
 import ./tales
+import ./tools { line }
 
 with test_tabs
 
@@ -137,8 +138,7 @@ test "whatever interrupts a game, the route is as the player left it"
 test "a saved route that was tampered with stops where it breaks the rules" {
   tab = open_blank_tab()
   corners = [(0, 1), (0, 0), (1, 0), (1, 2), (2, 1), (3, 1)]
-  spots = corners.map(((column, row)) => "\{\"column\":{column},\"row\":{row}}")
-  tab.store(:local, "route-tale-1", "[{spots.join(",")}]")
+  tab.store(:local, "route-tale-1", saved_text(corners))
   tab.visit("/")
   expect rumor(tab) == "Two vicars carried four hares at the market"
   expect tab.count(css("nav .won")) == 0
@@ -147,4 +147,101 @@ test "a saved route that was tampered with stops where it breaks the rules" {
   tab.store(:local, "route-tale-1", each("[]", "nonsense", `[{},{}]`, far_away))
   tab.reload()
   expect tab.is_disabled("Undo")
+}
+
+fn saved_text(corners: [(Int, Int)]) -> Text {
+  "[{corners.map(((column, row)) => "\{\"column\":{column},\"row\":{row}}").join(",")}]"
+}
+
+test "a saved line can be rubbed out and redone, even if its Redo is missing or damaged"
+    with Speaker = FakeSpeaker {} {
+  tab = open_blank_tab()
+  tab.store(:local, "route-tale-1", saved_text([(0, 1), (0, 0), (1, 0)]))
+  drawn: Text? = each(
+    none,
+    "nonsense",
+    saved_text([(0, 1), (0, 0)]),
+    saved_text([(0, 1), (1, 1), (1, 0), (2, 0)]),
+    saved_text([(0, 1), (0, 0), (1, 0), (1, 2), (2, 1), (3, 1)]),
+    saved_text([(0, 1), (0, 0), (1, 0), (Int.min_value(), 0)]),
+  )
+  tab.store(:local, "drawn-tale-1", drawn)
+  tab.visit("/")
+  two_lanes = line(tab)
+  expect tab.is_disabled("Redo") and rumor(tab) == "Two vicars carried four hares at the market"
+  tab.press("r")
+  tab.reload()
+  tab.press("y")
+  expect line(tab) == two_lanes
+}
+
+test "two tabs in one village each have their own Redo, and the later move's is kept"
+    with Speaker = FakeSpeaker {} {
+  (one, other) = (open_tab("/"), open_tab("/"))
+  steer(one, "ne")
+  steer(other, "se")
+  (first_line, second_line) = (line(one), line(other))
+  for key in ["r", "y"] {
+    one.press(key)
+    other.press(key)
+  }
+
+  expect line(one) == first_line and line(other) == second_line
+  one.press("r")
+  other.reload()
+  other.press("y")
+  expect line(other) == first_line
+}
+
+test "Redo and the tick work when nothing can be saved" with Speaker = FakeSpeaker {} {
+  tab = open_tab("/")
+  tab.set_storage_full(true)
+  steer(tab, "nessene")
+  for key in ["r", "y"] { tab.press(key) }
+  expect tab.texts(css(".journey .stamp")) == ["Scoop!"] and has_tick(tab)
+}
+
+type Step = press(Key) | tap_baker | hint | redo | reload | change_village
+type Steps = List<Step> where it.size <= 12
+data Lines { shown: Text, last_drawn: Text }
+
+fn corner_count(tab: BrowserTab) -> Int { tab.count(css(".spot[aria-pressed=true]")) }
+
+test "after any steps, Redo gives the line as it was last drawn in that village" (steps: Steps)
+    with Speaker = FakeSpeaker {} {
+  set_time_limit(120s)
+
+  // These tales' wells are at the same corner, so a line through one would fit the other.
+  links = [css("nav a", text: "2"), css("nav a", text: "3")]
+  tab = open_tab("/?village=tale-2")
+  var villages = List.filled(2, Lines { shown: line(tab), last_drawn: line(tab) }), here = 0
+
+  // There's something to redo at the start, and both villages are redone at the end.
+  opening: List<Step> = [:press(:down), :press(:right), :press(:backspace)]
+  for step in opening + steps + [:redo, :change_village, :redo] {
+    corners = corner_count(tab)
+    match step {
+      :press(key) => tab.press(key.name)
+      :tap_baker => tab.press_in("the Baker", "enter")
+      :hint => tab.press("h")
+      :redo => {
+        tab.press("y")
+        villages[here].shown = villages[here].last_drawn
+      }
+      :reload => tab.reload()
+      :change_village => {
+        here = 1 - here
+        tab.click(links[here])
+      }
+    }
+
+    edit expected = villages[here]
+    if step is :press(_) | :tap_baker {
+      expected.shown = line(tab)
+      if corner_count(tab) > corners { expected.last_drawn = line(tab) }
+    }
+
+    expect line(tab) == expected.shown
+    expect tab.is_disabled("Redo") == (expected.shown == expected.last_drawn)
+  }
 }
