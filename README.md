@@ -35,11 +35,13 @@ These are proved as well:
 - **A headline has a red word** just when it says something that the rumor doesn't. Which words are red is only tested.
 - **The prompt under the map** announces a scoop just when the player has won. It sends them on to the Gazette only if they have the headline and can still win. Its words, and when each of the other prompts is chosen, are only tested.
 - **A saved line** is walked again in full if it's legal, and never gives an illegal route. Saving it, and reading it back for the right village, is only tested.
+- **Redo** gives a legal line through the same village, which begins with the line on the map, whatever was saved. That's the line as it was last drawn: rubbing out doesn't change it, and drawing a lane or redoing leaves nothing to redo. A sound save of it is read back in full. Saving it for the right village, the button and its key, clearing a hint or a complaint, and the lack of a fanfare are only tested.
+- **Adding a win to the list** marks that village as won, whatever its kind, and changes no other village. That every win is added and saved, that nothing else is, that the ticks follow the list, and which date is today are only tested.
 - **No note is played** unless the browser has just been asked, and allows sound. That proof rests on Stet's experimental model of a page, and the asking itself was only tried by hand.
 
-The tests of taps, hints and prompts try every line that can be drawn in eight small villages, against a plain model.
+The tests of taps, hints and prompts try every line that can be drawn in eight small villages, against a plain model. Redo is tried in the page on generated moves, reloads and changes of village.
 
-The proofs are about calls that return, so they don't rule out a panic. Indexes, overflow, and that a puzzle's route reaches the last door are checked at run time wherever they aren't proved. No proof is about what's on the screen, or about which values the page hands to these rules. These are only tested: the wording, the drawn line, houses, numbers and ticks, the pictures' contents, saved wins, printing and the fit on a phone. The art was only looked at, and the sound hasn't been listened to.
+The proofs are about calls that return, so they don't rule out a panic. Indexes, overflow, and that a puzzle's route reaches the last door are checked at run time wherever they aren't proved. No proof is about what's on the screen, or about which values the page hands to these rules. These are only tested: the wording, the drawn line, houses, numbers and ticks, the pictures' contents, saved wins, the page's two addresses, printing and the fit on a phone. The art was only looked at, and the sound hasn't been listened to.
 
 ## What the owner has decided
 
@@ -66,10 +68,10 @@ It's all in site/src, with each file's tests and styles beside it. model.tests h
 
 | | |
 |-|-|
-| The rules | story, villagers, habits, village, route, puzzle |
+| The rules | story, villagers, habits, village, route, trail, puzzle |
 | Puzzles to play | tales, generator, search, edition |
 | Words, gestures and geometry | wording, prompts, moves, keys, chart |
 | The page | app, masthead, game, map, tools, cast, comic, gazette, finale, help, progress, sound, speaker |
 | The drawings | art/ |
 
-Of Stet's parts, it uses the look, icons, dialog, menus, toasts, tooltips and shortcuts. It leaves out extra/undo, since a route is its own history; extra/zoomable, since a drag on the map has to draw and not pan; and widgets/tabs, since each tale is a link with an address of its own, and the arrow keys are for walking.
+Of Stet's parts, it uses the look, icons, dialog, menus, toasts, tooltips and shortcuts. It leaves out extra/undo, since a route is its own history, and Redo puts back a whole saved line and not one step; extra/zoomable, since a drag on the map has to draw and not pan; and widgets/tabs, since each tale is a link with an address of its own, and the arrow keys are for walking.
