@@ -50,6 +50,13 @@ The proofs are about calls that return, so they don't rule out a panic. Indexes,
 - **Redo only ever gives a legal line through this village, which begins with the line on the map,** even if what was saved has been damaged.
 - **A winning line that's put back is a win,** but plays no fanfare, and its comic doesn't open by itself.
 - **A village has a tick beside its title just when this browser has won it,** whatever its line is now. The Daily button has one just when the village for the player's own date has been won, and loses it within a minute of midnight.
+- **A story is filed as a back issue whenever the line on the map ends at the Gazette,** scoop or misprint, even if the line was saved or redone. A drag that only brushes the Gazette files nothing.
+- **Each story is filed once, in the order first found, and no play loses it.** It keeps the player's route with the fewest lanes, and on a tie the earlier one. Reading back issues changes no line, Redo or hint.
+- **Every back issue and every dared headline is what a legal route through that village prints,** whatever was saved or put in the link. A damaged issue is dropped, and the sound ones stay.
+- Back issues outlast a reload, and two tabs keep each other's finds. A browser that can't save collects them while the village is open.
+- **A dare's link depends only on the village and the story, and keeps giving the same dare.** The village's own headline has the village's own link. The dull fact is counted and filed, but can't be a dare.
+- **Each dare has its own line, Redo and tick,** and changes none of the village's. A village and its dares share their back issues, but a story on file wins nothing.
+- A dare that's unreadable, is the dull fact or can't be printed there opens the village's own puzzle, with a notice.
 - /index.html gives the same game as /, and honors `?village=`.
 - Touching your own line counts as crossing it.
 - A house that no finished route can pass is a fair decoy. `village-33` has one, as do about 3% of villages and 1% of towns. They can all be won.
