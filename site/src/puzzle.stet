@@ -5,7 +5,7 @@ import ./village { Spot, Village }
 import ./villagers { Villager }
 
 // The brief's rule: each doorstep on the way applies its change exactly once, in route order.
-spec fn story_after(fact: Story, village: Village, spots: [Spot]) -> Story {
+pub spec fn story_after(fact: Story, village: Village, spots: [Spot]) -> Story {
   last = spots.last() else return fact
   heard = story_after(fact, village, spots[..spots.size - 1])
   if village.doorsteps.get(last) is some(villager) { villager.retell(heard) } else { heard }

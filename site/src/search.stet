@@ -1,6 +1,7 @@
 // Villages are small enough to try every route.
-import ./puzzle { Puzzle, wins }
+import ./puzzle { Puzzle, rumor, wins }
 import ./route { Route, is_start_of }
+import ./story { Story }
 import ./village { Spot }
 
 // Calls `visit` with every way that the route could go on to the last door.
@@ -26,6 +27,13 @@ pub fn each_ending(route: Route, visit: fn(Route)) {
       walked.step_back()
     }
   }
+}
+
+// How many different stories can reach the village's Gazette.
+pub fn story_count(puzzle: Puzzle) -> Int {
+  var stories = Set<Story>()
+  each_ending(Route(puzzle.village()), ending => stories.add(rumor(puzzle.fact, ending)))
+  stories.size
 }
 
 pub fn can_arrive(route: Route) -> Bool {

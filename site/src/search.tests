@@ -1,3 +1,4 @@
+import ./edition { Edition, every_tale }
 import ./model { every_line, finished_lines, goes_on_from, route_along, small_puzzles }
 import ./puzzle { four_vicars, hamlet }
 import ./route { from_directions }
@@ -56,5 +57,13 @@ test "from any line, a hint keeps all that it can, and heads for the nearest win
     fewest = within_reach.map(winner => winner.size).min()
     expect from == line[kept - 1]
     expect within_reach.any(winner => winner.size == fewest and winner[kept] == to)
+  }
+}
+
+test "each village has this many different stories" {
+  expect every_tale().map(tale => story_count(tale.puzzle()))
+    == [7, 7, 9, 11, 25, 34, 61, 63, 74, 189]
+  for (id, total) in [("daily-2027-01-08", 34), ("town-77", 53), ("hamlet-3", 8)] {
+    expect story_count((Edition.from_id(id) else panic("the link isn't read")).puzzle()) == total
   }
 }
