@@ -3,6 +3,7 @@ import router
 import widgets/toasts
 import widgets/tooltips
 import ./edition { Edition }
+import ./filing
 import ./game { Game }
 import ./masthead { Masthead }
 import ./progress
@@ -35,7 +36,13 @@ view IndexPage() at "/index.html" in Layout { <CurrentGame/> }
 
 view CurrentGame() {
   <title>"By the Time It Arrives · {@current.title()}"</title>
-  <Game key={@current.id()} edition={@current} puzzle={@puzzle}>
+  <VillageGame key={@current.id()}/>
+}
+
+view VillageGame() {
+  live files = filing.cabinet(@current.id(), @puzzle)
+
+  <Game edition={@current} puzzle={@puzzle} files={@files}>
     <Masthead current={@current}/>
     if @linked is none {
       <p class="alert warning" role="alert">

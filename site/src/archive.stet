@@ -21,10 +21,19 @@ pub type Archive { fact: Story, village: Village, pub readonly issues: List<Issu
     every earlier in 0..later { @issues[earlier].story != @issues[later].story }
   }
 
-pub fn Archive.new(fact: Story, village: Village) -> Archive {
-  claim result.fact == fact and identical(result.village, village) and result.issues.is_empty()
+pub fn Archive.new(fact: Story, village: Village, saved: [List<Spot>]) -> Archive {
+  claim result.fact == fact and identical(result.village, village)
 
-  Archive { fact, village, issues: [] }
+  var archive = Archive { fact, village, issues: [] }
+  archive.file_all(saved)
+  archive
+}
+
+pub fn Archive.file_all(edit self, saved: [List<Spot>]) {
+  claim @fact == old @fact and identical(@village, old @village)
+  claim keeps_stories(old @issues, @issues)
+
+  for spots in saved { @file(spots) }
 }
 
 // Files what a line prints, if it prints anything. It may be unfinished, or a damaged save.

@@ -9,8 +9,7 @@ const puzzles = small_puzzles()
 fn along(directions: Str) -> List<Spot> { from_directions(first_tale.village(), directions).spots }
 
 fn after_filing(lines: [List<Spot>]) -> List<(Text, List<Spot>)> {
-  var archive = Archive(first_tale.fact, first_tale.village())
-  for line in lines { archive.file(line) }
+  archive = Archive(first_tale.fact, first_tale.village(), lines)
   archive.issues.map(issue => (sentence(issue.story), issue.spots))
 }
 
@@ -45,7 +44,7 @@ test "any routes are filed as a plain model files them" (which: u8, picks: List<
     Issue { story: rumor(puzzle.fact, route_along(village, spots)), spots }
   })
 
-  var archive = Archive(puzzle.fact, village), expected = List<Issue>()
+  var archive = Archive(puzzle.fact, village, []), expected = List<Issue>()
   for i, issue in drawn {
     archive.file(issue.spots)
     if drawn[..i].any(earlier => earlier.story == issue.story) { continue }

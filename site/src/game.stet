@@ -2,10 +2,12 @@
 import storage
 import viewport
 import widgets/shortcuts
+import ./back_issues { BackIssues }
 import ./cast { Cast }
 import ./chart { Chart }
 import ./comic { FactPanel, RetellingPanel, Strip }
 import ./edition { Edition }
+import ./filing { cabinet }
 import ./finale { Finale }
 import ./gazette { FrontPage }
 import ./keys
@@ -25,7 +27,7 @@ import ./village { Spot }
 const phone_width = 600
 
 // `children` go above the game, so that its keys work while the focus is on one of them.
-pub view Game(edition: Edition, puzzle: Puzzle, children: view()) {
+pub view Game(edition: Edition, puzzle: Puzzle, files: cabinet, children: view()) {
   // Each village has its own slots, so that two tabs can't overwrite each other's villages. The
   // usual notice of a failed save would cover a phone's map at every step.
   live saved_line = storage.slot("route-{edition.id()}", List<Spot>(), shows_notice: false)
@@ -40,6 +42,7 @@ pub view Game(edition: Edition, puzzle: Puzzle, children: view()) {
   var hint: Hint? = none
   var drag: Drag? = none
   var shows_finale = false
+  var shows_issues = false
   var listener = shortcuts.Listener()
 
   live route = @trail.route
@@ -67,9 +70,22 @@ pub view Game(edition: Edition, puzzle: Puzzle, children: view()) {
     sound.fanfare()
     await sleep(600ms)
 
-    // A new drag could go on changing the route behind the comic.
-    await until @drag is none
+    // A new drag could go on changing the route behind the comic, and a back issue would be
+    // printed along with it.
+    await until @drag is none and not @shows_issues
     @shows_finale = true
+  }
+
+  // This files a line from an earlier visit, and one that a drag has just let go of.
+  task file_resting_line {
+    run while @drag is none
+
+    file_story()
+  }
+
+  // A drag that only brushes the last door files nothing.
+  fn file_story() {
+    if @drag is none and @route.has_arrived() { files.file(@route) }
   }
 
   fn give_hint() {
@@ -108,6 +124,7 @@ pub view Game(edition: Edition, puzzle: Puzzle, children: view()) {
   fn save() {
     @saved_line.set(@trail.route.spots)
     @saved_drawn.set(@trail.last_drawn.spots)
+    file_story()
   }
 
   fn tap(spot: Spot) { try_move(line => moves.tap(edit line, spot)) }
@@ -158,11 +175,15 @@ pub view Game(edition: Edition, puzzle: Puzzle, children: view()) {
           is_at_well={@route.spots.size == 1}
           can_redo={@trail.can_redo()}
           has_won={@has_won}
+          files={files}
           on.order={obey(value)}
           on.read={@shows_finale = true}
+          on.browse={@shows_issues = true}
         />
         if @saved_line.has_failed or @saved_drawn.has_failed {
           <p class="unsaved" role="status">"This browser can't save your route."</p>
+        } else if files.has_failed {
+          <p class="unsaved" role="status">"This browser can't save your back issues."</p>
         }
       </section>
       <section class="cast">
@@ -184,6 +205,9 @@ pub view Game(edition: Edition, puzzle: Puzzle, children: view()) {
           retellings={@retellings}
           on.close={@shows_finale = false}
         />
+      }
+      if @shows_issues {
+        <BackIssues puzzle={puzzle} files={files} on.close={@shows_issues = false}/>
       }
     </main>
   </div>

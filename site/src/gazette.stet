@@ -16,3 +16,10 @@ pub view FrontPage(headline: Story, compared: Story, stamp: Str? = none) {
     }
   </figure>
 }
+
+// A story that has arrived is stamped by whether it's the one that's wanted.
+pub view PrintedPage(story: Story, wanted: Story) {
+  stamp = if story == wanted { "Scoop!" } else { "Misprint" }
+
+  <FrontPage headline={story} compared={wanted} stamp={stamp}/>
+}

@@ -1,5 +1,6 @@
 import test_tabs { BrowserTab, css, open_tab, role, wait }
 import ./app { prompt, rumor }
+import ./back_issues { tally }
 import ./sound { FakeSpeaker }
 import ./speaker { Speaker }
 
@@ -160,10 +161,26 @@ test "a drag that brushes the last door and goes back hasn't won until it's redo
   move_to(tab, [(0, 0), (1, 0), (1, 2), (2, 2), (2, 1), (3, 1), (2, 1), (2, 2)])
   tab.pointer_up()
   expect drawn(tab) == "A2 A1 B1 B2 B3 C3" and tab.count(css(".won")) == 0
+  expect tally(tab) == "0 of 7"
   tab.click("Redo")
   wait(1s)
   expect drawn(tab) == "A2 A1 B1 B2 B3 C3 C2 D2" and tab.count(css("dialog")) == 0
   expect tab.texts(css(".won")) == ["1", "No. 1: Pass It On"]
+  expect tally(tab) == "1 of 7"
+}
+
+test "a drag files a story only if it's let go at the Gazette" {
+  tab = start_drag()
+  move_to(tab, [(3, 1)])
+  wait(1s)
+  expect tab.texts(css(".journey .stamp")) == ["Misprint"] and tally(tab) == "0 of 7"
+  move_to(tab, [(2, 1)])
+  tab.pointer_up()
+  expect tally(tab) == "0 of 7"
+  tab.pointer_down()
+  move_to(tab, [(3, 1)])
+  tab.pointer_up()
+  expect tally(tab) == "1 of 7"
 }
 
 test "a lane that's dragged again leaves nothing to redo" {

@@ -1,10 +1,19 @@
 // The buttons under the map.
 import icons { Icon }
+import ./filing { cabinet }
 import ./help { Help }
 import ./keys { Order }
 import ./sound
 
-pub view Tools(is_at_well: Bool, can_redo: Bool, has_won: Bool, on.order: Order, on.read) {
+pub view Tools(
+  is_at_well: Bool,
+  can_redo: Bool,
+  has_won: Bool,
+  files: cabinet,
+  on.order: Order,
+  on.read,
+  on.browse,
+) {
   var shows_help = false
 
   <div class="tools">
@@ -22,15 +31,20 @@ pub view Tools(is_at_well: Bool, can_redo: Bool, has_won: Bool, on.order: Order,
     } else {
       <button on.click={on.order(:hint)}><Icon name={icons.ear}/>"Hint"</button>
     }
-    <button class="ghost" on.click={@shows_help = true}>"How to play"</button>
-    <button
-      class="ghost icon"
-      aria-label="Sound"
-      aria-pressed={sound.is_on}
-      on.click={sound.toggle()}
-    >
-      <Icon name={if sound.is_on { icons.volume_2 } else { icons.volume_x }}/>
+    <button on.click={on.browse()}>
+      <Icon name={icons.newspaper}/>"Back issues ({files.issues.size} of {files.total})"
     </button>
+    <div class="asides">
+      <button class="ghost" on.click={@shows_help = true}>"How to play"</button>
+      <button
+        class="ghost icon"
+        aria-label="Sound"
+        aria-pressed={sound.is_on}
+        on.click={sound.toggle()}
+      >
+        <Icon name={if sound.is_on { icons.volume_2 } else { icons.volume_x }}/>
+      </button>
+    </div>
   </div>
   if @shows_help { <Help on.close={@shows_help = false}/> }
 }

@@ -97,6 +97,6 @@ test "the tools fit a phone that's 320 pixels wide, with Redo beside Undo" {
   tab.resize(320, 640)
   expect not tab.overflows_horizontally(css("html"))
   buttons = tab.bounding_boxes(css(".tools button"))
-  expect buttons.size == 6 and buttons.all(box => box.x >= 0.0 and box.x + box.width <= 320.0)
+  expect buttons.size == 7 and buttons.all(box => box.x >= 0.0 and box.x + box.width <= 320.0)
   expect tab.texts(css(".tools button"))[..2] == ["Undo", "Redo"] and buttons[0].y == buttons[1].y
 }

@@ -1,0 +1,48 @@
+// Keeps a village's back issues in the browser.
+import json
+import storage
+import ./archive { Archive }
+import ./puzzle { Puzzle }
+import ./route { Route }
+import ./search { story_count }
+import ./village { Spot }
+
+// Only the routes are saved, and they're walked again to find their stories. This isn't a slot,
+// since one that has failed to save stops taking in what other tabs find.
+pub helper cabinet(village_id: Str, puzzle: Puzzle) {
+  live storage_key = "issues-{village_id}"
+  live _other_tabs = storage.watch(@storage_key, on.outside_change: take_in_saved())
+
+  // What the browser held when it was last read or written.
+  var saved = Storage.get(:local, @storage_key) else ""
+
+  // This is only ever added to, so neither a failed save nor another tab can take a story away.
+  var archive = Archive(puzzle.fact, puzzle.village(), readable_routes(@saved))
+
+  pub var has_failed = false
+  pub live issues = @archive.issues
+  pub live total = story_count(puzzle)
+
+  pub fn file(route: Route) {
+    // A tab that was frozen hasn't heard what the others found.
+    take_in_saved()
+    @archive.file(route.spots)
+    text = json.encode(@archive.issues.map(issue => issue.spots))
+    if text != @saved and Storage.set(:local, @storage_key, text) { @saved = text }
+    @has_failed = text != @saved
+  }
+
+  fn take_in_saved() {
+    text = Storage.get(:local, @storage_key) else ""
+    if text == @saved { return }
+    @saved = text
+    @archive.file_all(readable_routes(text))
+  }
+}
+
+// Each route in the saved JSON is read by itself, so that damage to one spares the rest.
+fn readable_routes(text: Str) -> List<List<Spot>> {
+  text.split(']')
+    .list()
+    .filter_map(piece => { json.try_decode<List<Spot>>("[{try piece.cut_last('[').1}]") })
+}
