@@ -52,8 +52,8 @@ main button:not(.plain, .ghost, .primary) { background: var(--sheet); }
   * { animation: none !important; }
 }
 
-/* The comic is printed by itself, without the game behind it. */
+/* The comic is printed by itself, without the game or the back issues behind it. */
 @media print {
   body { background: white; }
-  .page:has(.finale) .top, .game:has(.finale) > section { display: none; }
+  .page:has(.finale) .top, .game:has(.finale) > :is(section, .back-issues) { display: none; }
 }

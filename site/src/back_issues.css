@@ -15,6 +15,8 @@ header .complete { color: var(--green); font-weight: bold; }
 
 ol { display: flex; flex-wrap: wrap; justify-content: center; gap: 24px 20px; margin: 16px 0 24px; padding: 0; list-style: none; }
 li { display: grid; width: 222px; max-width: 100%; margin: 0; }
+li button { display: grid; grid-template-columns: 100%; align-items: stretch; padding: 0; outline-offset: 6px; }
+li button:hover { rotate: -2deg; }
 
 footer {
   position: sticky;

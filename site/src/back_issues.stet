@@ -1,11 +1,16 @@
 // The front pages that the player has printed in this village.
 import widgets/dialog
 import ./archive { Issue }
+import ./edition { Edition }
 import ./filing { cabinet }
+import ./finale { Reprint }
 import ./gazette { PrintedPage }
 import ./puzzle { Puzzle }
+import ./route { retrace }
 
-pub view BackIssues(puzzle: Puzzle, files: cabinet, on.close) {
+pub view BackIssues(edition: Edition, puzzle: Puzzle, files: cabinet, on.close) {
+  var chosen: Issue? = none
+
   <dialog.Dialog class="back-issues" aria-label="Back issues" on.close={on.close()}>
     <header>
       <h2>"Back issues"</h2>
@@ -19,9 +24,19 @@ pub view BackIssues(puzzle: Puzzle, files: cabinet, on.close) {
     </header>
     <ol>
       for i, issue in files.issues key i {
-        <li><PrintedPage story={issue.story} wanted={puzzle.headline}/></li>
+        <li>
+          <button class="plain" on.click={@chosen = issue}>
+            <PrintedPage story={issue.story} wanted={puzzle.headline}/>
+          </button>
+        </li>
       }
     </ol>
     <footer><button on.click={on.close()}>"Close"</button></footer>
   </dialog.Dialog>
+
+  // The list stays open underneath, so that it keeps its place and its focus.
+  if @chosen is some(issue) {
+    route = retrace(puzzle.village(), issue.spots)
+    <Reprint edition={edition} puzzle={puzzle} route={route} on.close={@chosen = none}/>
+  }
 }

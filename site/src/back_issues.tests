@@ -1,7 +1,9 @@
 import test_tabs { BrowserTab, css, open_tab, wait }
+import ./app { prompt }
 import ./game { steer }
 import ./sound { FakeSpeaker }
 import ./speaker { Speaker }
+import ./tools { line }
 
 with test_tabs, Speaker = FakeSpeaker {}
 
@@ -21,6 +23,16 @@ pub fn listed(tab: BrowserTab) -> List<Text> {
   tab.click("Close")
   List.filled_by(headlines.size, i => "{stamps[i]} {headlines[i]}")
 }
+
+// Opens the comic of the front page at this place in the list, counting from 1.
+pub fn read_issue(tab: BrowserTab, number: Int) {
+  open_list(tab)
+  tab.click(front_page(number))
+}
+
+fn front_page(number: Int) -> Text { css(".back-issues li:nth-child({number}) button") }
+
+fn speakers(tab: BrowserTab) -> List<Text> { tab.texts(css(".finale .speaker b")) }
 
 // Draws each route in turn, closes any comic, and starts over.
 pub fn play(tab: BrowserTab, routes: [Str]) {
@@ -62,4 +74,75 @@ test "a winning comic waits until the back issues are closed" {
   expect not tab.is_visible("Stop the presses!")
   tab.click("Close")
   expect tab.is_visible("Stop the presses!")
+}
+
+test "a front page opens the comic of its shortest route, and the keys leave the line alone" {
+  tab = open_tab("/?village=tale-1")
+  play(tab, ["seenwnees", "eee", "nessene", "sennese"])
+  tab.reload()
+  at_well = line(tab)
+  open_list(tab)
+  expect tab.is_focused(front_page(1))
+  tab.press("enter")
+  expect speakers(tab) == ["The dull fact", "1. The Baker", "2. The Widow", "3. The Twins"]
+  expect tab.texts(css(".finale .stamp")) == ["Scoop!"] and tab.is_focused("Back to the list")
+  for key in ["enter", "tab", "enter"] { tab.press(key) }
+  expect speakers(tab) == ["The dull fact", "1. The Twins"]
+  expect tab.texts(css(".finale header p"))
+    == ["No. 1: Pass It On. It took 1 doorstep, and nobody thinks they lied."]
+  expect tab.texts(css(".finale .headline")) == ["One vicar carried two geese at the market"]
+  expect tab.texts(css(".finale .stamp")) == ["Misprint"]
+
+  // First in the comic, and then in the list.
+  for next_focus in [front_page(2), "Back issues (2 of 7)"] {
+    for key in ["up", "down", "left", "right", "r", "y"] {
+      tab.press(key)
+      expect line(tab) == at_well
+    }
+
+    tab.press("escape")
+    expect tab.is_focused(next_focus)
+  }
+
+  tab.press("y")
+  expect tab.texts(css(".journey .speaker b"))
+    == ["The dull fact", "1. The Widow", "2. The Baker", "3. The Twins"]
+}
+
+test "reading a back issue changes neither the line, nor Redo, nor a hint" {
+  tab = open_tab("/")
+  steer(tab, "eee")
+  whole = line(tab)
+  for key in ["backspace", "h"] { tab.press(key) }
+  before = (line(tab), prompt(tab), tab.attribute(css(".hint-lane"), "d"))
+  read_issue(tab, 1)
+  for (heading, way_out) in [(".finale h2", "Back to the list"), (".back-issues h2", "Close")] {
+    tab.click(css(heading))
+    for key in ["left", "backspace", "r", "h"] { tab.press(key) }
+    tab.click(way_out)
+  }
+
+  expect (line(tab), prompt(tab), tab.attribute(css(".hint-lane"), "d")) == before
+  tab.press("y")
+  expect line(tab) == whole
+}
+
+test "the dull fact is filed, and can be printed but not dared" {
+  tab = open_tab("/?village=hamlet-3")
+  steer(tab, "eeen")
+  expect tally(tab) == "1 of 8"
+  expect listed(tab) == ["Misprint One mayor carried two snails at the market"]
+  read_issue(tab, 1)
+  expect speakers(tab) == ["The dull fact"] and tab.count(css(".finale .front-page")) == 1
+  expect tab.texts(css(".finale footer > *")) == ["Back to the list", "Print"]
+}
+
+test "only the back issue's comic is printed" {
+  tab = open_tab("/")
+  play(tab, ["seeen", "eee"])
+  read_issue(tab, 2)
+  tab.set_printing(true)
+  expect tab.bounding_boxes(css(".panel")).size == 2
+  expect tab.texts(css(".headline")) == ["One vicar carried two geese at the market"]
+  expect tab.texts(css("h1, h2, button")) == ["From the back issues"]
 }

@@ -1,48 +1,97 @@
-// The reward for a win: the whole journey as a comic, to read, print or pass on.
+// A whole journey as a comic, to read, print or pass on: the reward for a win, or a back issue.
 import browser
 import icons { Icon }
 import widgets/dialog
 import widgets/toasts
 import ./comic { Strip }
 import ./edition { Edition, tale_count }
-import ./gazette { FrontPage }
+import ./gazette { PrintedPage }
 import ./masthead { visit_made_up }
 import ./progress
-import ./puzzle { Puzzle, Retelling }
+import ./puzzle { Puzzle, journey, rumor }
+import ./route { Route }
 import ./wording { sentence }
 
-pub view Finale(edition: Edition, puzzle: Puzzle, retellings: [Retelling], on.close) {
+pub view Finale(edition: Edition, puzzle: Puzzle, route: Route, on.close) {
+  <Comic
+    edition={edition}
+    puzzle={puzzle}
+    route={route}
+    label="Scoop"
+    heading="Stop the presses!"
+    way_out="Close"
+    is_all_told={edition is :tale(_) and progress.first_unwon_tale() is none}
+    on.close={on.close()}
+  >
+    if next_tale(edition) is some(tale) {
+      <a class="button primary" href={tale.link()} autofocus>"Next tale"</a>
+    } else {
+      scale = if edition is :made_up(same, _) { same } else { :village }
+      <button class="primary" autofocus on.click={visit_made_up(scale)}>"Another village"</button>
+    }
+  </Comic>
+}
+
+pub view Reprint(edition: Edition, puzzle: Puzzle, route: Route, on.close) {
+  <Comic
+    edition={edition}
+    puzzle={puzzle}
+    route={route}
+    label="Back issue"
+    heading="From the back issues"
+    way_out="Back to the list"
+    on.close={on.close()}
+  />
+}
+
+// `children` go after the other buttons.
+view Comic(
+  edition: Edition,
+  puzzle: Puzzle,
+  route: Route,
+  label: Str,
+  heading: Str,
+  way_out: Str,
+  is_all_told: Bool = false,
+  on.close,
+  children: view(),
+) {
+  retellings = journey(puzzle.fact, route)
+  story = rumor(puzzle.fact, route)
+
   // The fact and the front page have panels too. A long strip is split into two even rows.
   panels = retellings.size + 2
   per_row = if panels <= 5 { panels } else { panels.ceil_div(2) }
 
-  <dialog.Dialog class="finale" aria-label="Scoop" on.close={on.close()}>
+  <dialog.Dialog class="finale" aria-label={label} on.close={on.close()}>
     <header>
-      <h2>"Stop the presses!"</h2>
-      <p>"{edition.title()}. It took {retellings.size} doorsteps, and nobody thinks they lied."</p>
-      if edition is :tale(_) and progress.first_unwon_tale() is none {
+      <h2>{heading}</h2>
+      <p>"{edition.title()}. {summary(retellings.size)}"</p>
+      if is_all_told {
         <p class="all-told">"You've won all ten tales! There's a new village every day."</p>
       }
     </header>
     <div class="pages" style.--per-row={per_row}>
       <Strip fact={puzzle.fact} retellings={retellings}>
-        <FrontPage headline={puzzle.headline} compared={puzzle.headline} stamp="Scoop!"/>
+        <PrintedPage story={story} wanted={puzzle.headline}/>
       </Strip>
     </div>
     <footer>
-      <button on.click={on.close()}>"Close"</button>
+      <button on.click={on.close()}>{way_out}</button>
       <button on.click={Window.print()}><Icon name={icons.printer}/>"Print"</button>
-      <button on.click={await copy_dare(edition, puzzle)}>
-        <Icon name={icons.link}/>"Dare a friend"
-      </button>
-      if next_tale(edition) is some(tale) {
-        <a class="button primary" href={tale.link()} autofocus>"Next tale"</a>
-      } else {
-        scale = if edition is :made_up(same, _) { same } else { :village }
-        <button class="primary" autofocus on.click={visit_made_up(scale)}>"Another village"</button>
+      if story == puzzle.headline {
+        <button on.click={await copy_dare(edition, puzzle)}>
+          <Icon name={icons.link}/>"Dare a friend"
+        </button>
       }
+      children()
     </footer>
   </dialog.Dialog>
+}
+
+fn summary(doorsteps: Int) -> Text {
+  if doorsteps == 0 { return "It passed nobody's door, so every word is true." }
+  "It took {doorsteps.with_noun("doorstep", "doorsteps")}, and nobody thinks they lied."
 }
 
 fn next_tale(edition: Edition) -> Edition? {

@@ -1,5 +1,5 @@
 import test_tabs { BrowserTab, css, open_tab, wait }
-import ./app { rumor, walk }
+import ./app { walk }
 import ./prompts { spot_name }
 import ./sound { FakeSpeaker, tune_lengths }
 import ./speaker { Speaker }
@@ -25,7 +25,7 @@ test "a win shows the comic of the player's own route, and leads on to the next 
   expect tab.has_text(css("dialog header"), "It took 3 doorsteps")
   tab.click("Next tale")
   expect tab.count(css("dialog")) == 0
-  expect rumor(tab) == "Six hogs watched one farmer behind the barn"
+  expect app.rumor(tab) == "Six hogs watched one farmer behind the barn"
   expect tab.texts(css("nav .won")) == ["1"]
 }
 

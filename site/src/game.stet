@@ -202,12 +202,12 @@ pub view Game(edition: Edition, puzzle: Puzzle, files: cabinet, children: view()
         <Finale
           edition={edition}
           puzzle={puzzle}
-          retellings={@retellings}
+          route={@route}
           on.close={@shows_finale = false}
         />
       }
       if @shows_issues {
-        <BackIssues puzzle={puzzle} files={files} on.close={@shows_issues = false}/>
+        <BackIssues edition={edition} puzzle={puzzle} files={files} on.close={@shows_issues = false}/>
       }
     </main>
   </div>
