@@ -3,6 +3,7 @@
 import ./generator { generate }
 import ./puzzle { Puzzle }
 import ./route { Route }
+import ./story { Story }
 import ./tales
 import ./village { Spot, Village }
 
@@ -39,4 +40,19 @@ pub fn route_along(village: Village, line: [Spot]) -> Route {
 // These are small enough to try every line in. Some have a closed lane.
 pub fn small_puzzles() -> List<Puzzle> {
   tales.all[..4].map(tale => tale.puzzle()) + List.filled_by(4, seed => generate(:hamlet, seed))
+}
+
+// Each story that can reach the Gazette, with the first line that brings it.
+pub fn every_story(puzzle: Puzzle) -> Map<Story, List<Spot>> {
+  var stories = Map<Story, List<Spot>>()
+  for line in finished_lines(puzzle.village()) {
+    var story = puzzle.fact
+    for spot in line {
+      if puzzle.village().doorsteps.get(spot) is some(villager) { story = villager.retell(story) }
+    }
+
+    if not stories.has(story) { stories[story] = line }
+  }
+
+  stories
 }
