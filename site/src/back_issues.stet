@@ -1,14 +1,13 @@
 // The front pages that the player has printed in this village.
 import widgets/dialog
 import ./archive { Issue }
-import ./edition { Edition }
+import ./challenge { Challenge }
 import ./filing { cabinet }
 import ./finale { Reprint }
 import ./gazette { PrintedPage }
-import ./puzzle { Puzzle }
 import ./route { retrace }
 
-pub view BackIssues(edition: Edition, puzzle: Puzzle, files: cabinet, on.close) {
+pub view BackIssues(challenge: Challenge, files: cabinet, on.close) {
   var chosen: Issue? = none
 
   <dialog.Dialog class="back-issues" aria-label="Back issues" on.close={on.close()}>
@@ -26,7 +25,7 @@ pub view BackIssues(edition: Edition, puzzle: Puzzle, files: cabinet, on.close) 
       for i, issue in files.issues key i {
         <li>
           <button class="plain" on.click={@chosen = issue}>
-            <PrintedPage story={issue.story} wanted={puzzle.headline}/>
+            <PrintedPage story={issue.story} wanted={challenge.puzzle.headline}/>
           </button>
         </li>
       }
@@ -36,7 +35,7 @@ pub view BackIssues(edition: Edition, puzzle: Puzzle, files: cabinet, on.close) 
 
   // The list stays open underneath, so that it keeps its place and its focus.
   if @chosen is some(issue) {
-    route = retrace(puzzle.village(), issue.spots)
-    <Reprint edition={edition} puzzle={puzzle} route={route} on.close={@chosen = none}/>
+    route = retrace(challenge.puzzle.village(), issue.spots)
+    <Reprint challenge={challenge} route={route} on.close={@chosen = none}/>
   }
 }

@@ -3,27 +3,33 @@ import browser
 import icons { Icon }
 import widgets/dialog
 import widgets/toasts
+import ./challenge { Challenge }
 import ./comic { Strip }
 import ./edition { Edition, tale_count }
 import ./gazette { PrintedPage }
 import ./masthead { visit_made_up }
 import ./progress
-import ./puzzle { Puzzle, journey, rumor }
+import ./puzzle { journey, rumor }
 import ./route { Route }
+import ./story { Story }
 import ./wording { sentence }
 
-pub view Finale(edition: Edition, puzzle: Puzzle, route: Route, on.close) {
+pub view Finale(challenge: Challenge, route: Route, on.close) {
+  edition = challenge.edition
+  is_tale = edition is :tale(_) and not challenge.is_dare()
+
   <Comic
-    edition={edition}
-    puzzle={puzzle}
+    challenge={challenge}
     route={route}
     label="Scoop"
     heading="Stop the presses!"
     way_out="Close"
-    is_all_told={edition is :tale(_) and progress.first_unwon_tale() is none}
+    is_all_told={is_tale and progress.first_unwon_tale() is none}
     on.close={on.close()}
   >
-    if next_tale(edition) is some(tale) {
+    if challenge.is_dare() {
+      <a class="button primary" href={edition.link()} autofocus>"Play the village's own puzzle"</a>
+    } else if next_tale(edition) is some(tale) {
       <a class="button primary" href={tale.link()} autofocus>"Next tale"</a>
     } else {
       scale = if edition is :made_up(same, _) { same } else { :village }
@@ -32,10 +38,9 @@ pub view Finale(edition: Edition, puzzle: Puzzle, route: Route, on.close) {
   </Comic>
 }
 
-pub view Reprint(edition: Edition, puzzle: Puzzle, route: Route, on.close) {
+pub view Reprint(challenge: Challenge, route: Route, on.close) {
   <Comic
-    edition={edition}
-    puzzle={puzzle}
+    challenge={challenge}
     route={route}
     label="Back issue"
     heading="From the back issues"
@@ -46,8 +51,7 @@ pub view Reprint(edition: Edition, puzzle: Puzzle, route: Route, on.close) {
 
 // `children` go after the other buttons.
 view Comic(
-  edition: Edition,
-  puzzle: Puzzle,
+  challenge: Challenge,
   route: Route,
   label: Str,
   heading: Str,
@@ -56,6 +60,7 @@ view Comic(
   on.close,
   children: view(),
 ) {
+  puzzle = challenge.puzzle
   retellings = journey(puzzle.fact, route)
   story = rumor(puzzle.fact, route)
 
@@ -66,7 +71,7 @@ view Comic(
   <dialog.Dialog class="finale" aria-label={label} on.close={on.close()}>
     <header>
       <h2>{heading}</h2>
-      <p>"{edition.title()}. {summary(retellings.size)}"</p>
+      <p>"{challenge.title()}. {summary(retellings.size)}"</p>
       if is_all_told {
         <p class="all-told">"You've won all ten tales! There's a new village every day."</p>
       }
@@ -79,8 +84,8 @@ view Comic(
     <footer>
       <button on.click={on.close()}>{way_out}</button>
       <button on.click={Window.print()}><Icon name={icons.printer}/>"Print"</button>
-      if story == puzzle.headline {
-        <button on.click={await copy_dare(edition, puzzle)}>
+      if challenge.link_for(story) is some(address) {
+        <button on.click={await copy_dare(puzzle.fact, story, address)}>
           <Icon name={icons.link}/>"Dare a friend"
         </button>
       }
@@ -100,11 +105,11 @@ fn next_tale(edition: Edition) -> Edition? {
 }
 
 // The dare gives away the two ends of the story, but not the route.
-fn copy_dare(edition: Edition, puzzle: Puzzle) {
-  link = "{window.origin}{edition.link()}"
+fn copy_dare(fact: Story, headline: Story, address: Href) {
+  link = "{window.origin}{address}"
   dare = """
-    It left the well as “{sentence(puzzle.fact)}.”
-    It arrived as “{sentence(puzzle.headline)}.”
+    It left the well as “{sentence(fact)}.”
+    It arrived as “{sentence(headline)}.”
     Can you work out how? {link}
     """
   if await Clipboard.write(dare) {

@@ -4,9 +4,9 @@ import viewport
 import widgets/shortcuts
 import ./back_issues { BackIssues }
 import ./cast { Cast }
+import ./challenge { Challenge }
 import ./chart { Chart }
 import ./comic { FactPanel, RetellingPanel, Strip }
-import ./edition { Edition }
 import ./filing { cabinet }
 import ./finale { Finale }
 import ./gazette { FrontPage }
@@ -27,12 +27,14 @@ import ./village { Spot }
 const phone_width = 600
 
 // `children` go above the game, so that its keys work while the focus is on one of them.
-pub view Game(edition: Edition, puzzle: Puzzle, files: cabinet, children: view()) {
-  // Each village has its own slots, so that two tabs can't overwrite each other's villages. The
-  // usual notice of a failed save would cover a phone's map at every step.
-  live saved_line = storage.slot("route-{edition.id()}", List<Spot>(), shows_notice: false)
-  live saved_drawn = storage.slot("drawn-{edition.id()}", List<Spot>(), shows_notice: false)
-  var trail = Trail(puzzle.village(), @saved_line.value, @saved_drawn.value)
+pub view Game(challenge: Challenge, files: cabinet, children: view()) {
+  live puzzle = challenge.puzzle
+
+  // Each village and each dare has its own slots, so that two tabs can't overwrite each other's.
+  // The usual notice of a failed save would cover a phone's map at every step.
+  live saved_line = storage.slot("route-{challenge.id()}", List<Spot>(), shows_notice: false)
+  live saved_drawn = storage.slot("drawn-{challenge.id()}", List<Spot>(), shows_notice: false)
+  var trail = Trail(@puzzle.village(), @saved_line.value, @saved_drawn.value)
 
   // The line was put back, by Redo or from an earlier visit.
   var is_restored = true
@@ -46,11 +48,11 @@ pub view Game(edition: Edition, puzzle: Puzzle, files: cabinet, children: view()
   var listener = shortcuts.Listener()
 
   live route = @trail.route
-  live chart = Chart(puzzle.village(), viewport.width <= phone_width)
-  live story = rumor(puzzle.fact, @route)
-  live retellings = journey(puzzle.fact, @route)
-  live has_won = puzzle.outcome(@route) == :scoop
-  live prompt = prompts.next_step(puzzle, @route, @hint, @complaint)
+  live chart = Chart(@puzzle.village(), viewport.width <= phone_width)
+  live story = rumor(@puzzle.fact, @route)
+  live retellings = journey(@puzzle.fact, @route)
+  live has_won = @puzzle.outcome(@route) == :scoop
+  live prompt = prompts.next_step(@puzzle, @route, @hint, @complaint)
 
   task gossip {
     restart on @retellings
@@ -63,7 +65,7 @@ pub view Game(edition: Edition, puzzle: Puzzle, files: cabinet, children: view()
 
     // A drag that only brushes the last door hasn't won yet.
     await until @drag is none
-    progress.record_win(edition)
+    progress.record_win(challenge)
 
     // A win that was put back isn't news.
     if @is_restored { return }
@@ -90,7 +92,7 @@ pub view Game(edition: Edition, puzzle: Puzzle, files: cabinet, children: view()
 
   fn give_hint() {
     @complaint = none
-    @hint = search.hint(puzzle, @route)
+    @hint = search.hint(@puzzle, @route)
   }
 
   // Every change to the route but Redo comes through here.
@@ -152,14 +154,14 @@ pub view Game(edition: Edition, puzzle: Puzzle, files: cabinet, children: view()
     <main class="game">
       <section class="wanted">
         <h2>"The headline you want"</h2>
-        <FrontPage headline={puzzle.headline} compared={@story}/>
+        <FrontPage headline={@puzzle.headline} compared={@story}/>
       </section>
       <section class="latest">
         <h2>"The rumor so far"</h2>
-        <LatestPanel fact={puzzle.fact} retellings={@retellings}/>
+        <LatestPanel fact={@puzzle.fact} retellings={@retellings}/>
       </section>
       <section class="board">
-        <VillageTitle edition={edition}/>
+        <VillageTitle challenge={challenge}/>
         <VillageMap
           route={@route}
           chart={@chart}
@@ -196,29 +198,24 @@ pub view Game(edition: Edition, puzzle: Puzzle, files: cabinet, children: view()
       </section>
       <section class="journey">
         <h2>"How it got about"</h2>
-        <StripSoFar puzzle={puzzle} route={@route}/>
+        <StripSoFar puzzle={@puzzle} route={@route}/>
       </section>
       if @shows_finale {
-        <Finale
-          edition={edition}
-          puzzle={puzzle}
-          route={@route}
-          on.close={@shows_finale = false}
-        />
+        <Finale challenge={challenge} route={@route} on.close={@shows_finale = false}/>
       }
       if @shows_issues {
-        <BackIssues edition={edition} puzzle={puzzle} files={files} on.close={@shows_issues = false}/>
+        <BackIssues challenge={challenge} files={files} on.close={@shows_issues = false}/>
       }
     </main>
   </div>
 }
 
-view VillageTitle(edition: Edition) {
-  is_won = progress.has_won(edition)
-  label = progress.spoken_name(edition.title(), is_won)
+view VillageTitle(challenge: Challenge) {
+  is_won = progress.has_met(challenge)
+  label = progress.spoken_name(challenge.title(), is_won)
 
   // This takes the focus from the link that led here, so that the arrow keys work at once.
-  <h2 tabindex="-1" autofocus class.won={is_won} aria-label={label}>{edition.title()}</h2>
+  <h2 tabindex="-1" autofocus class.won={is_won} aria-label={label}>{challenge.title()}</h2>
 }
 
 view LatestPanel(fact: Story, retellings: [Retelling]) {

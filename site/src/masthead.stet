@@ -7,7 +7,7 @@ import ./edition { Edition, every_tale }
 import ./generator { Scale }
 import ./progress
 
-pub view Masthead(current: Edition) {
+pub view Masthead(current: Edition?) {
   var today = locale.local_date(Clock.now())
 
   live has_won_today = @today is some(date) and progress.has_won(Edition.daily(date))
