@@ -18,6 +18,9 @@ li { display: grid; width: 222px; max-width: 100%; margin: 0; }
 li button { display: grid; grid-template-columns: 100%; align-items: stretch; padding: 0; outline-offset: 6px; }
 li button:hover { rotate: -2deg; }
 
+/* A stamp that thumped down would be wider than a phone for a moment. */
+li :global(.front-page .stamp) { animation: none; }
+
 footer {
   position: sticky;
   bottom: 0;

@@ -1,9 +1,13 @@
-import test_tabs { BrowserTab, css, open_tab, wait }
+import json
+import test_tabs { BrowserTab, css, open_blank_tab, open_tab, wait }
 import ./app { prompt }
 import ./game { steer }
+import ./model { every_story }
 import ./sound { FakeSpeaker }
 import ./speaker { Speaker }
+import ./tales
 import ./tools { line }
+import ./wording { sentence }
 
 with test_tabs, Speaker = FakeSpeaker {}
 
@@ -145,4 +149,55 @@ test "only the back issue's comic is printed" {
   expect tab.bounding_boxes(css(".panel")).size == 2
   expect tab.texts(css(".headline")) == ["One vicar carried two geese at the market"]
   expect tab.texts(css("h1, h2, button")) == ["From the back issues"]
+}
+
+const last_tale_stories = every_story(tales.all[9].puzzle())
+
+fn open_last_tale(filed: Int) -> BrowserTab {
+  tab = open_blank_tab()
+  var routes = last_tale_stories.values()
+  routes.truncate(filed)
+  tab.store(:local, "issues-tale-10", json.encode(routes))
+  tab.visit("/?village=tale-10")
+  tab
+}
+
+test "the list says that they've all been printed just when they have" {
+  set_time_limit(120s)
+  filed = each(188, 189)
+  tab = open_last_tale(filed)
+  tab.click("Back issues ({filed} of 189)")
+  expect tab.count(css(".back-issues .scene")) == filed
+  expect (tab.texts(css(".tally")) == ["You've printed them all!"]) == (filed == 189)
+}
+
+fn expect_to_fit_phone(tab: BrowserTab) {
+  wait(1s)
+  expect not tab.overflows_horizontally(css("html, dialog, .headline"))
+  for box in tab.bounding_boxes(css("dialog, .tools button, footer > *")) {
+    expect box.x >= 0.0 and box.x + box.width <= 320.0
+  }
+}
+
+test "on a phone, the last of 189 front pages can be reached, read and dared" {
+  set_time_limit(120s)
+  headline = sentence(last_tale_stories.keys()[188])
+  tab = open_last_tale(189)
+  tab.resize(320, 640)
+  expect_to_fit_phone(tab)
+  open_list(tab)
+  expect_to_fit_phone(tab)
+  tab.press_in("Close", "shift+tab")
+  expect tab.is_focused(front_page(189))
+
+  // A test can't measure how far the list scrolls. It reads the headlines without their capitals,
+  // which shortens the list for a moment and scrolls it back.
+  tab.tap(front_page(189))
+  expect_to_fit_phone(tab)
+  expect tab.texts(css(".finale .headline")) == [headline]
+  tab.tap("Dare a friend")
+  query = tab.copied()?.cut_last('?').1 else panic("no link was copied")
+  tab.visit("/?{query}")
+  expect tab.texts(css(".wanted .headline")) == [headline]
+  expect_to_fit_phone(tab)
 }
