@@ -91,6 +91,16 @@ test "How to play explains Redo, and gives its key" {
   expect tab.texts(css("dialog kbd")).has("Y")
 }
 
+test "How to play explains back issues and dares, and opens at its top on a phone" {
+  tab = open_tab("/")
+  tab.resize(320, 640)
+  tab.click("How to play")
+  expect tab.has_text(css("dialog li"), "is kept in Back issues, even a misprint")
+  expect tab.has_text(css("dialog li"), "“Dare a friend” copies a link")
+  expect not tab.overflows_horizontally(css("dialog"))
+  expect tab.bounding_box(css("dialog h2")).y >= tab.bounding_box(css("dialog")).y
+}
+
 test "the tools fit a phone that's 320 pixels wide, with Redo beside Undo" {
   tab = open_tab("/")
   steer(tab, each("n", "nessene"))
