@@ -24,6 +24,10 @@ pub type Archive { fact: Story, village: Village, pub readonly issues: List<Issu
 pub fn Archive.new(fact: Story, village: Village, saved: [List<Spot>]) -> Archive {
   claim result.fact == fact and identical(result.village, village)
 
+  // Whatever else is damaged, each sound route's story is filed. Nothing unfound is given away.
+  claim every spots in saved { result.holds_story_of(spots) }
+  claim every issue in result.issues { saved.has(issue.spots) }
+
   var archive = Archive { fact, village, issues: [] }
   archive.file_all(saved)
   archive
@@ -32,6 +36,8 @@ pub fn Archive.new(fact: Story, village: Village, saved: [List<Spot>]) -> Archiv
 pub fn Archive.file_all(edit self, saved: [List<Spot>]) {
   claim @fact == old @fact and identical(@village, old @village)
   claim keeps_stories(old @issues, @issues)
+  claim every spots in saved { @holds_story_of(spots) }
+  claim every issue in @issues { (old @issues).has(issue) or saved.has(issue.spots) }
 
   for spots in saved { @file(spots) }
 }
@@ -43,10 +49,7 @@ pub fn Archive.file(edit self, spots: [Spot]) {
   claim @fact == old @fact and identical(@village, old @village)
 
   // The story is on file afterward, and only a new one adds an issue.
-  claim if arrives(@village, spots) {
-    any issue in @issues { issue.story == printed }
-  }
-
+  claim @holds_story_of(spots)
   claim if arrives(@village, spots) and every issue in before { issue.story != printed } {
     @issues.size == before.size + 1 and @issues[before.size].spots == spots
   } else {
@@ -72,6 +75,11 @@ pub fn Archive.file(edit self, spots: [Spot]) {
     some(at) => if spots.size < @issues[at].spots.size { @issues[at] = issue }
     none => @issues.push(issue)
   }
+}
+
+spec fn Archive.holds_story_of(self, spots: [Spot]) -> Bool {
+  not arrives(@village, spots)
+    or any issue in @issues { issue.story == story_after(@fact, @village, spots) }
 }
 
 spec fn keeps_stories(before: [Issue], after: [Issue]) -> Bool {

@@ -40,6 +40,10 @@ pub fn Challenge.dared(self, words: Str) -> Challenge? {
 
   var found: Route? = none
   each_ending(Route(@puzzle.village()), ending => {
+    invariant if found is some(route) {
+      route.village == @puzzle.village() and link_words(rumor(@puzzle.fact, route)) == words
+    }
+
     if found is none and link_words(rumor(@puzzle.fact, ending)) == words { found = ending }
   })
 
