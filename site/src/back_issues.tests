@@ -131,6 +131,17 @@ test "reading a back issue changes neither the line, nor Redo, nor a hint" {
   expect line(tab) == whole
 }
 
+test "the keys still leave the line alone after a dare's notice is dismissed" {
+  tab = open_tab("/")
+  steer(tab, "eee")
+  whole = line(tab)
+  read_issue(tab, 1)
+  tab.click("Dare a friend")
+  tab.tap(css(".toast button"))
+  for key in ["left", "r"] { tab.press(key) }
+  expect line(tab) == whole and tab.is_visible("Back to the list")
+}
+
 test "the dull fact is filed, and can be printed but not dared" {
   tab = open_tab("/?village=hamlet-3")
   steer(tab, "eeen")

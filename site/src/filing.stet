@@ -11,7 +11,7 @@ import ./village { Spot }
 // since one that has failed to save stops taking in what other tabs find.
 pub helper cabinet(village_id: Str, puzzle: Puzzle) {
   live storage_key = "issues-{village_id}"
-  live _other_tabs = storage.watch(@storage_key, on.outside_change: take_in_saved())
+  live _other_tabs = storage.watch(@storage_key, on.outside_change: hear_other_tab())
 
   // What the browser held when it was last read or written.
   var saved = Storage.get(:local, @storage_key) else ""
@@ -27,6 +27,17 @@ pub helper cabinet(village_id: Str, puzzle: Puzzle) {
     // A tab that was frozen hasn't heard what the others found.
     take_in_saved()
     @archive.file(route.spots)
+    save()
+  }
+
+  // A browser has no lock, so a tab that found something may have saved it over this one's find.
+  fn hear_other_tab() {
+    known = copy @archive.issues
+    take_in_saved()
+    if @archive.issues != known { save() }
+  }
+
+  fn save() {
     text = json.encode(@archive.issues.map(issue => issue.spots))
     if text != @saved and Storage.set(:local, @storage_key, text) { @saved = text }
     @has_failed = text != @saved

@@ -63,6 +63,14 @@ test "a tab that didn't hear of another's find doesn't save over it" {
   expect listed(tab) == [geese, hares]
 }
 
+test "a find that another tab saves over at the same moment is saved again" {
+  tab = open_tab("/")
+  play(tab, ["eee"])
+  tab.store(:local, "issues-tale-1", "[{json.encode(along("seeen"))}]")
+  tab.reload()
+  expect listed(tab) == [geese, hares]
+}
+
 test "a browser that can't save still collects, and saves them all once it can" {
   tab = open_tab("/")
   tab.set_storage_full(true)
