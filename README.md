@@ -2,7 +2,7 @@
 
 A puzzle about gossip. "One vicar carried two hares" leaves the village well, and you want the Gazette to print "Four geese carried two vicars". Draw the rumor's route along the lanes. The baker doubles every number, the widow swaps who did what to whom, the twins make every animal bigger, and ten more villagers have habits of their own. The journey is drawn as a comic strip as you go.
 
-There are ten tales, a village of the day, and random villages in three sizes. Each has a link to share, and a winning comic can be printed. The browser remembers your wins, the sound setting, and each village's line and what was rubbed out of it, so a winning comic can be read again until you draw another lane there.
+There are ten tales, a village of the day, and random villages in three sizes. Every front page that you print is kept as a back issue, whose comic can be read, printed or sent to a friend as a dare. The browser remembers your wins, your back issues, the sound setting, and each village's line and what was rubbed out of it.
 
 It's written in Stet, in HTML and SVG. Stet's pages are experimental, and this one has only been tried in Chromium.
 
@@ -17,6 +17,8 @@ It's written in Stet, in HTML and SVG. Stet's pages are experimental, and this o
 - Retrace the line, or tap one of its corners, to back up. Backspace undoes a step, R starts over and H gives a hint.
 - Redo, or Y, puts back all that you've rubbed out since you last drew a lane.
 - The headline's red words are those that the rumor still lacks. The villagers' cards say just what each will do.
+- Back issues has each story that you've brought to this village's Gazette, scoop or misprint, and counts how many there are to find. Choose a front page to read or print its comic.
+- "Dare a friend", in any comic but the dull fact's, copies a link to the same village with that story as the headline wanted, such as `/?village=tale-3&dare=six-frogs-carried-three-mayors-by-the-pond`.
 
 ## The rules, and what's proved
 
@@ -25,7 +27,7 @@ It's written in Stet, in HTML and SVG. Stet's pages are experimental, and this o
 3. **Each doorstep on the route applies exactly once, in route order.** Proved for the story that's judged, the list of retellings that the comic is drawn from, the list of villagers whose cards are ticked, and the number that each doorstep gets on the map.
 4. **Any legal route through the puzzle's village that brings the headline to the last door wins, and no other does.** Proved, comparing stories part by part. So is that any other route that arrives is a misprint, even one that brings the headline through another village, and that a route which hasn't arrived is neither. That different stories never read the same is only tested.
 5. **Every headline comes from a real route through its village,** so every puzzle can be won. Proved, and so is that a puzzle keeps the fact and the route that it was made from. That the generator finishes, lays out a sound village and picks a headline that needs several doorsteps is only tested, on generated seeds.
-6. **A link keeps giving the same puzzle.** Only tested. edition.tests pins the title, fact, headline and plan of the ten tales, 365 daily villages and 100 random ones of each size. Six links' headlines are checked in the page too.
+6. **A link keeps giving the same puzzle.** Only tested. edition.tests pins the title, fact, headline and plan of the ten tales, 365 daily villages and 100 random ones of each size. Six links' headlines are checked in the page too. challenge.tests pins the link of every dare in the ten tales and 30 towns, and reads back all those of the tales and six other villages.
 
 These are proved as well:
 
@@ -36,7 +38,9 @@ These are proved as well:
 - **The prompt under the map** announces a scoop just when the player has won. It sends them on to the Gazette only if they have the headline and can still win. Its words, and when each of the other prompts is chosen, are only tested.
 - **A saved line** is walked again in full if it's legal, and never gives an illegal route. Saving it, and reading it back for the right village, is only tested.
 - **Redo** gives a legal line through the same village, which begins with the line on the map, whatever was saved. That's the line as it was last drawn: rubbing out doesn't change it, and drawing a lane or redoing leaves nothing to redo. A sound save of it is read back in full. Saving it for the right village, the button and its key, clearing a hint or a complaint, and the lack of a fanfare are only tested.
-- **Adding a win to the list** marks that village as won, whatever its kind, and changes no other village. That every win is added and saved, that nothing else is, that the ticks follow the list, and which date is today are only tested.
+- **Adding a win to the list** marks that village as won, whatever its kind, and changes no other village. A dare's win marks that dare and no village, and a village's marks no dare. That two dares never share a tick, that every win is added and saved, that nothing else is, that the ticks follow the list, and which date is today are only tested.
+- **Every back issue** is what a legal route through its village prints, whatever was saved, and no story is filed twice. Filing a finished line puts its story on file, at the end if it's new, and never loses or moves another. An issue's route gives way just to one with fewer lanes for the same story. Of a list of saved routes, each sound one's story is filed, and nothing else is. When a line is filed, saving and reading the routes, sharing them between tabs and dares, and the total are only tested.
+- **A dare** has its village's own map and fact, and a headline that its link names, that a legal route there prints, and that isn't the dull fact. Every story but the dull fact gets a link. That a sound link is never taken for a garbled one, that different stories have different links, and that each dare keeps its own line and Redo are only tested.
 - **No note is played** unless the browser has just been asked, and allows sound. That proof rests on Stet's experimental model of a page, and the asking itself was only tried by hand.
 
 The tests of taps, hints and prompts try every line that can be drawn in eight small villages, against a plain model. Redo is tried in the page on generated moves, reloads and changes of village.
@@ -68,17 +72,21 @@ The proofs are about calls that return, so they don't rule out a panic. Indexes,
 - The wrong story still gets its comic, stamped as a misprint, and you can back up from there.
 - A village keeps one line. If it's open in two tabs, each has its own line and its own Redo, and those of the later move are kept.
 - A saved line that has nothing to redo saved with it counts as just drawn. A damaged one is kept as far as it's legal, and so is a damaged Redo.
+- A link that dares the village's own headline is just that village's puzzle, with no notice. A dare whose village is missing or garbled isn't played in another.
+- While a dare is open, no tale is marked as the current one, and its number leads to the tale's own puzzle.
+- Escape in a back issue's comic goes back to the list. A winning comic waits until the back issues are closed.
+- Back issues that can't be saved pass between a village and its dares, and are saved with the next finished line if there's room by then. The page says when they can't be.
 
 ## The code
 
-It's all in site/src, with each file's tests and styles beside it. model.tests has the plain model. A proof that took a long search is saved in proofs/, at the top.
+It's all in site/src, with each file's tests and styles beside it. model.tests has the plain model, and dares.tests plays dares in the page. A proof that took a long search is saved in proofs/, at the top.
 
 | | |
 |-|-|
-| The rules | story, villagers, habits, village, route, trail, puzzle |
-| Puzzles to play | tales, generator, search, edition |
+| The rules | story, villagers, habits, village, route, trail, puzzle, archive |
+| Puzzles to play | tales, generator, search, edition, challenge |
 | Words, gestures and geometry | wording, prompts, moves, keys, chart |
-| The page | app, masthead, game, map, tools, cast, comic, gazette, finale, help, progress, sound, speaker |
+| The page | app, masthead, game, map, tools, cast, comic, gazette, finale, back_issues, help, progress, filing, sound, speaker |
 | The drawings | art/ |
 
-Of Stet's parts, it uses the look, icons, dialog, menus, toasts, tooltips and shortcuts. It leaves out extra/undo, since a route is its own history, and Redo puts back a whole saved line and not one step; extra/zoomable, since a drag on the map has to draw and not pan; and widgets/tabs, since each tale is a link with an address of its own, and the arrow keys are for walking.
+Of Stet's parts, it uses the look, icons, dialog, menus, toasts, tooltips and shortcuts. It leaves out extra/undo, since a route is its own history, and Redo puts back a whole saved line and not one step; extra/zoomable, since a drag on the map has to draw and not pan; and widgets/tabs, since each tale is a link with an address of its own, and the arrow keys are for walking. Back issues are saved through `Storage` and not a slot, since a slot that has failed to save stops hearing other tabs.
