@@ -49,6 +49,10 @@ The proofs are about calls that return, so they don't rule out a panic. Indexes,
 
 ## What the owner has decided
 
+- **A random village promises that the order matters,** and that it can be won. That goes for all three sizes in Random, and for "Another village". The page doesn't say which doors are the trap.
+- **The order matters** when two legal routes to the Gazette pass exactly the same villagers, and one wins while the other prints a misprint. One such pair is enough. An order that no legal route can walk doesn't count, and nor does a misprint that passes one villager more or fewer.
+- A random hamlet has 4 gossips and needs at least 3 doorsteps, a village has 6 and needs 4, and a town has 8 and needs 6. The tales and the Daily make no promise about order.
+- On a villager's card, a comma stays with the word before it.
 - **Redo puts back the whole line,** as it stood just after the player last drew a lane in that village, whatever mix of Start over, taps, Undo and retracing took it off. It clears a hint or a complaint.
 - **Drawing a lane leaves nothing to redo,** even if it's the lane that was just rubbed out. Redo is then disabled, and Y does nothing. A refused move, a hint, a reload or a visit to another village loses nothing.
 - **Redo only ever gives a legal line through this village, which begins with the line on the map,** even if what was saved has been damaged.
@@ -72,6 +76,7 @@ The proofs are about calls that return, so they don't rule out a panic. Indexes,
 - The wrong story still gets its comic, stamped as a misprint, and you can back up from there.
 - A village keeps one line. If it's open in two tabs, each has its own line and its own Redo, and those of the later move are kept.
 - A saved line that has nothing to redo saved with it counts as just drawn. A damaged one is kept as far as it's legal, and so is a damaged Redo.
+- Random passes over the villages where the order doesn't matter, but their links still open them, with their lines, ticks and back issues. So an old or hand-typed link makes no promise about order, and nor does a dare.
 - A link that dares the village's own headline is just that village's puzzle, with no notice. A dare whose village is missing or garbled isn't played in another.
 - While a dare is open, no tale is marked as the current one, and its number leads to the tale's own puzzle.
 - Escape in a back issue's comic goes back to the list. A winning comic waits until the back issues are closed.
