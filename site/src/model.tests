@@ -46,13 +46,35 @@ pub fn small_puzzles() -> List<Puzzle> {
 pub fn every_story(puzzle: Puzzle) -> Map<Story, List<Spot>> {
   var stories = Map<Story, List<Spot>>()
   for line in finished_lines(puzzle.village()) {
-    var story = puzzle.fact
-    for spot in line {
-      if puzzle.village().doorsteps.get(spot) is some(villager) { story = villager.retell(story) }
-    }
-
+    story = printed_by(puzzle, line)
     if not stories.has(story) { stories[story] = line }
   }
 
   stories
+}
+
+fn printed_by(puzzle: Puzzle, line: [Spot]) -> Story {
+  var story = puzzle.fact
+  for spot in line {
+    if puzzle.village().doorsteps.get(spot) is some(villager) { story = villager.retell(story) }
+  }
+
+  story
+}
+
+pub fn winning_lines(puzzle: Puzzle) -> List<List<Spot>> {
+  finished_lines(puzzle.village()).filter(line => printed_by(puzzle, line) == puzzle.headline)
+}
+
+pub fn doors_passed(puzzle: Puzzle, line: [Spot]) -> Set<Spot> {
+  Set.of(line.filter(spot => puzzle.village().doorsteps.has(spot)))
+}
+
+// The lines that pass just the same doors as some win, and print something else. The order matters
+// if there are any.
+pub fn wrong_orders(puzzle: Puzzle) -> List<List<Spot>> {
+  right_doors = winning_lines(puzzle).map(line => doors_passed(puzzle, line))
+  finished_lines(puzzle.village()).filter(line => {
+    printed_by(puzzle, line) != puzzle.headline and right_doors.has(doors_passed(puzzle, line))
+  })
 }

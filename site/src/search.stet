@@ -3,6 +3,7 @@ import ./puzzle { Puzzle, rumor, wins }
 import ./route { Route, is_start_of }
 import ./story { Story }
 import ./village { Spot }
+import ./villagers { Villager }
 
 // Calls `visit` with every way that the route could go on to the last door.
 pub fn each_ending(route: Route, visit: fn(Route)) {
@@ -34,6 +35,23 @@ pub fn story_count(puzzle: Puzzle) -> Int {
   var stories = Set<Story>()
   each_ending(Route(puzzle.village()), ending => stories.add(rumor(puzzle.fact, ending)))
   stories.size
+}
+
+// Whether the villagers of some winning route can be passed in an order that prints a misprint.
+pub fn has_order_trap(puzzle: Puzzle) -> Bool {
+  var winning = Set<List<Villager>>(), misprinting = Set<List<Villager>>()
+  each_ending(Route(puzzle.village()), ending => {
+    passed = roll_call(ending)
+    if puzzle.outcome(ending) == :scoop { winning.add(passed) } else { misprinting.add(passed) }
+  })
+
+  winning.any(passed => misprinting.has(passed))
+}
+
+// The villagers whom a route passes, listed the same way whatever order it takes them in.
+fn roll_call(route: Route) -> List<Villager> {
+  tellers = route.tellers()
+  Villager.all.filter(villager => tellers.has(villager))
 }
 
 pub fn can_arrive(route: Route) -> Bool {

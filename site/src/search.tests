@@ -1,7 +1,12 @@
 import ./edition { Edition, every_tale }
-import ./model { every_line, finished_lines, goes_on_from, route_along, small_puzzles }
-import ./puzzle { four_vicars, hamlet }
+import ./generator { Scale, generate }
+import ./model {
+  every_line, finished_lines, goes_on_from, route_along, small_puzzles, doors_passed, winning_lines,
+  wrong_orders,
+}
+import ./puzzle { Outcome, four_vicars, hamlet }
 import ./route { from_directions }
+import ./wording { sentence }
 
 // A 3 by 3 grid is known to have 12 self-avoiding walks between opposite corners.
 test "every route is found, once" {
@@ -66,4 +71,56 @@ test "each village has this many different stories" {
   for (id, total) in [("daily-2027-01-08", 34), ("town-77", 53), ("hamlet-3", 8)] {
     expect story_count((Edition.from_id(id) else panic("the link isn't read")).puzzle()) == total
   }
+}
+
+test "the order matters in tale 3, where the Postman has to come before the Baker" {
+  puzzle = Edition.tale(3).puzzle()
+  right = from_directions(puzzle.village(), "sseenwneess")
+  wrong = from_directions(puzzle.village(), "ssennesse")
+  expect right.tellers() == [:widow, :postman, :baker] and puzzle.outcome(right) == :scoop
+  expect wrong.tellers() == [:widow, :baker, :postman] and puzzle.outcome(wrong) == :misprint
+  expect sentence(rumor(puzzle.fact, wrong)) == "Seven frogs carried two mayors by the pond"
+  expect has_order_trap(puzzle) and wrong_orders(puzzle).has(wrong.spots)
+}
+
+// How each finished route that passes just these villagers turns out.
+fn outcomes_with(puzzle: Puzzle, villagers: [Villager]) -> Set<Outcome> {
+  routes = finished_lines(puzzle.village()).map(line => route_along(puzzle.village(), line))
+  Set.of(
+    routes.filter(it => Set.of(it.tellers()) == Set.of(villagers)).map(it => puzzle.outcome(it))
+  )
+}
+
+test "the order doesn't matter in tale 1, whose six misprints each miss a villager" {
+  puzzle = Edition.tale(1).puzzle()
+  expect story_count(puzzle) == 1 + 6
+  expect outcomes_with(puzzle, [:baker, :widow, :twins]) == Set.of([Outcome.scoop])
+  expect winning_lines(puzzle).all(line => doors_passed(puzzle, line).size == 3)
+  expect not has_order_trap(puzzle)
+}
+
+test "the order doesn't matter in tale 6, where no route can walk the order that would spoil it" {
+  puzzle = Edition.tale(6).puzzle()
+  on_paper: List<Villager> = [:poet, :hermit, :widow, :postman]
+
+  var story = puzzle.fact
+  for villager in on_paper { story = villager.retell(story) }
+  expect sentence(story) == "Three oxen hatched one mayor at the market"
+  expect outcomes_with(puzzle, on_paper) == Set.of([Outcome.scoop])
+  expect not has_order_trap(puzzle)
+}
+
+test "the order matters in six of the ten tales" {
+  expected = [3, 5, 7, 8, 9, 10].map(number => Edition.tale(number))
+  expect every_tale().filter(tale => has_order_trap(tale.puzzle())) == expected
+  expect every_tale().filter(tale => not wrong_orders(tale.puzzle()).is_empty()) == expected
+}
+
+test "an order trap is found just where the model finds one" {
+  set_time_limit(120s)
+  scale = Scale.all[each(0..Scale.all.size)]
+  puzzles = List.filled_by(40, seed => generate(scale, seed))
+  found = puzzles.map(puzzle => has_order_trap(puzzle))
+  expect found == puzzles.map(puzzle => not wrong_orders(puzzle).is_empty())
+  expect found.has(true) and found.has(false)
 }
