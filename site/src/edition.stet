@@ -1,7 +1,9 @@
 // Names each puzzle, so that it can go in a link and in the list of wins.
+import random
 import time { Date }
 import ./generator { Scale, generate }
 import ./puzzle { Puzzle }
+import ./search { has_order_trap }
 import ./tales
 
 pub const tale_count = 10
@@ -10,6 +12,16 @@ pub type TaleNumber = Int where 1 <= it <= tale_count
 pub type Edition = tale(TaleNumber) | daily(Date) | made_up(scale: Scale, seed: Int)
 
 pub fn every_tale() -> List<Edition> { List.filled_by(tale_count, i => Edition.tale(i + 1)) }
+
+// Draws seeds until one gives a village where the order matters. The choosing is done here and not
+// in the generator, so that every link still gives the puzzle that it always gave.
+pub fn random_edition(scale: Scale, luck: Int) -> Edition {
+  var rng = random.new(luck)
+  loop {
+    edition = Edition.made_up(scale, rng.below(1_000_000))
+    if has_order_trap(edition.puzzle()) { return edition }
+  }
+}
 
 pub fn Edition.puzzle(self) -> Puzzle {
   match self {

@@ -1,5 +1,7 @@
 import codec
 import sha256
+import ./generator { promised }
+import ./model { doors_passed, winning_lines, wrong_orders }
 import ./village { Spot }
 import ./wording { sentence }
 
@@ -26,6 +28,34 @@ test "a damaged id names no edition" {
 test "any day that a link can name has a village" {
   edition = Edition.from_id(each("daily-0001-01-01", "daily-9999-12-31")) else panic("not read")
   expect edition.puzzle().village().doorsteps.size == 6
+}
+
+// All that Random promises, as the plain model sees it.
+pub fn expect_order_matters(edition: Edition, scale: Scale) {
+  (gossips, fewest) = promised(scale)
+  puzzle = edition.puzzle()
+  expect edition is :made_up(size, _) and size == scale
+  expect puzzle.village().doorsteps.size == gossips
+
+  visits = winning_lines(puzzle).map(line => doors_passed(puzzle, line).size)
+  expect visits.min() is some(least) and fewest <= least < gossips
+  expect not wrong_orders(puzzle).is_empty()
+}
+
+test "with any luck, a random village can be won, and the wrong order misprints" (
+  scale: Scale,
+  luck: Int,
+) {
+  set_time_limit(120s)
+  expect_order_matters(random_edition(scale, luck), scale)
+}
+
+test "random villages don't repeat, and have every kind of villager" {
+  set_time_limit(120s)
+  scale = Scale.all[each(0..Scale.all.size)]
+  villages = List.filled_by(100, luck => random_edition(scale, luck).puzzle().solution.village)
+  expect Set.of(villages.map(it => it.doorsteps.map((spot, who) => (spot, who)))).size >= 98
+  expect Set.of(villages.flat_map(it => it.doorsteps.values())).size == 13
 }
 
 // All that a player is given by this link. The plan is drawn as in tales.stet.

@@ -1,5 +1,7 @@
 import test_tabs { BrowserTab, css, open_tab, wait }
-import ./app { walk }
+import ./app { prompt, walk }
+import ./generator { Scale }
+import ./masthead { expect_random_village }
 import ./prompts { spot_name }
 import ./sound { FakeSpeaker, tune_lengths }
 import ./speaker { Speaker }
@@ -95,6 +97,38 @@ test "a made-up village can be won, and its dare leads a friend to the same puzz
   expect tab.count(css("nav .won")) == 0
   tab.click("Another village")
   expect tab.address().starts_with("/?village={next_scale}-")
+}
+
+fn win_by_hints(tab: BrowserTab) {
+  while not prompt(tab).starts_with("Scoop!") {
+    tab.press("h")
+    advice = prompt(tab)
+    next = advice.strip_prefix("Psst! Follow the blue dots to ")?.strip_suffix(".")
+    tab.press_in(next else panic("there's no hint"), "enter")
+  }
+
+  wait(1s)
+}
+
+test "“Another village” keeps the size, or follows the Daily with six, and the order matters there"
+    with Speaker = FakeSpeaker {} {
+  set_time_limit(120s)
+  (choices, scale) = each(
+    ("Random, A town of 8 gossips", Scale.town),
+    ("Random, A hamlet of 4 gossips", Scale.hamlet),
+    ("Daily", Scale.village),
+  )
+  tab = open_tab("/")
+  for choice in choices.split_text(", ") { tab.click(choice) }
+
+  // The order could matter in one village by chance.
+  for _ in 0..3 {
+    won = tab.address()
+    win_by_hints(tab)
+    tab.click("Another village")
+    expect tab.address() != won
+    expect_random_village(tab, scale)
+  }
 }
 
 test "a dare has both ends of the story, and a link" {

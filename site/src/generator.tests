@@ -26,7 +26,7 @@ test "nobody lives at the well or the last door" (seed: Int) {
 
 // These are the gossips who live there, and the fewest that a win may pass. They're written out
 // again so that a slip in Scale can't excuse itself.
-table promised(scale: Scale) -> (Int, Int) {
+pub table promised(scale: Scale) -> (Int, Int) {
   :hamlet  => (4, 3)
   :village => (6, 4)
   :town    => (8, 6)

@@ -3,7 +3,7 @@ import icons { Icon }
 import locale
 import router
 import widgets/menus
-import ./edition { Edition, every_tale }
+import ./edition { Edition, every_tale, random_edition }
 import ./generator { Scale }
 import ./progress
 
@@ -63,5 +63,5 @@ fn visit_daily() {
 }
 
 pub fn visit_made_up(scale: Scale) {
-  router.push(Edition.made_up(scale, Random.below(1_000_000)).link())
+  router.push(random_edition(scale, Random.below(Int.max_value())).link())
 }

@@ -1,11 +1,13 @@
 import clock { FakeClock, FakeRandom }
 import test_tabs { BrowserTab, css, open_blank_tab, open_tab, role, wait }
 import ./app { rumor, walk }
+import ./edition { expect_order_matters }
 import ./game { steer }
 import ./progress { has_tick }
 import ./prompts { spot_name }
 import ./sound { FakeSpeaker }
 import ./speaker { Speaker }
+import ./wording { sentence }
 
 with test_tabs
 
@@ -235,4 +237,32 @@ test "a line doesn't follow Random to another village of the same name"
   expect map_of(tab) == map_of(scout)
   tab.back()
   expect map_of(tab) == first_map
+}
+
+// The tab's address names a village of this size where the order matters, and that's what it shows.
+pub fn expect_random_village(tab: BrowserTab, scale: Scale) {
+  id = tab.address().strip_prefix("/?village=") else panic("the address names no village")
+  edition = Edition.from_id(id) else panic("the link isn't read")
+  expect_order_matters(edition, scale)
+  expect title(tab) == edition.title() and tab.count(css(".cast li")) == scale.houses
+  expect tab.texts(css(".wanted .headline")) == [sentence(edition.puzzle().headline)]
+}
+
+test "thirty times running, Random gives a fresh village where the order matters" {
+  set_time_limit(120s)
+  (choice, scale) = each(
+    ("A hamlet of 4 gossips", Scale.hamlet),
+    ("A village of 6 gossips", Scale.village),
+    ("A town of 8 gossips", Scale.town),
+  )
+  tab = open_tab("/")
+
+  var puzzles = Set<List<Text>>()
+  for _ in 0..30 {
+    walk(tab, ["Random", choice])
+    expect_random_village(tab, scale)
+    puzzles.add(tab.texts(css(".wanted .headline, .latest .speech, .house")))
+  }
+
+  expect puzzles.size >= 28
 }
