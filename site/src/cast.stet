@@ -58,12 +58,14 @@ view Chains(chains: [List<Text>], link: Str, story: Story) {
 
   <p class="crib">
     for i, chain in chains key i {
-      if i > 0 { ", " }
+      if i > 0 { " " }
       <span class="chain">
         for j, word in chain key j {
           if j > 0 { " {link} " }
           if in_play.has(word) { <mark>{word}</mark> } else { {word} }
         }
+        // A line can break just after a chain's box, so its comma has to be inside.
+        if i < chains.size - 1 { "," }
       </span>
     }
   </p>

@@ -52,6 +52,25 @@ test "every villager's card and sign state their habit" {
   expect tab.texts(css(".house-sign"))[house] == sign
 }
 
+// Only the Poet's and the Hermit's lists have commas. Each is in a box with the pair before it, and
+// that box is one line high, so no line can begin with it.
+test "on a phone, a comma stays with the word before it" {
+  tab = open_tab("/?village=tale-10")
+  for width in [320, 360, 390] {
+    tab.resize(width, 740)
+    chains = tab.texts(css(".chain"))
+    boxes = tab.bounding_boxes(css(".chain"))
+    listed = [Villager.twins, :poet, :hermit, :butler].map(it => "{listed_words(it)}")
+    expect tab.texts(css(".crib")) == listed and chains.join(" ") == listed.join(" ")
+    expect chains.count(chain => chain.ends_with(",")) == 8 and boxes.size == chains.size
+
+    // A line is 17.5 pixels high.
+    for i, chain in chains {
+      if chain.has(',') { expect 17.0 < boxes[i].height < 20.0 }
+    }
+  }
+}
+
 // A story that has this word in it just once.
 fn story_about(word: Str) -> Story {
   (vicar, goose) = (people(1, :vicar), animals(1, :goose))
