@@ -2,7 +2,7 @@
 import random
 import time { Date }
 import ./generator { Scale, generate }
-import ./puzzle { Puzzle }
+import ./puzzle { Puzzle, order_matters }
 import ./search { has_order_trap }
 import ./tales
 
@@ -16,6 +16,9 @@ pub fn every_tale() -> List<Edition> { List.filled_by(tale_count, i => Edition.t
 // Draws seeds until one gives a village where the order matters. The choosing is done here and not
 // in the generator, so that every link still gives the puzzle that it always gave.
 pub fn random_edition(scale: Scale, luck: Int) -> Edition {
+  claim result is :made_up(size, _) and size == scale
+  claim order_matters(result.puzzle())
+
   var rng = random.new(luck)
   loop {
     edition = Edition.made_up(scale, rng.below(1_000_000))

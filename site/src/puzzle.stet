@@ -85,6 +85,30 @@ pub spec fn wins(puzzle: Puzzle, spots: [Spot]) -> Bool {
     and story_after(puzzle.fact, village, spots) == puzzle.headline
 }
 
+pub spec fn misprints(puzzle: Puzzle, spots: [Spot]) -> Bool {
+  village = puzzle.solution.village
+  is_legal(village, spots)
+    and spots.last() == village.last_door
+    and story_after(puzzle.fact, village, spots) != puzzle.headline
+}
+
+pub spec fn passes(village: Village, spots: [Spot], villager: Villager) -> Bool {
+  any spot in spots { village.doorsteps.get(spot) == villager }
+}
+
+// The owner's rule: two legal routes to the last door pass exactly the same villagers, and one wins
+// while the other prints a misprint.
+pub spec fn order_matters(puzzle: Puzzle) -> Bool {
+  village = puzzle.solution.village
+  any right: List<Spot> {
+    wins(puzzle, right) and any wrong: List<Spot> {
+      misprints(puzzle, wrong) and every villager: Villager {
+        passes(village, right, villager) == passes(village, wrong, villager)
+      }
+    }
+  }
+}
+
 pub type Outcome = on_its_way | misprint | scoop
 
 pub fn Puzzle.outcome(self, route: Route) -> Outcome {

@@ -1,8 +1,8 @@
 // Villages are small enough to try every route.
-import ./puzzle { Puzzle, rumor, wins }
+import ./puzzle { Puzzle, misprints, order_matters, passes, rumor, wins }
 import ./route { Route, is_start_of }
 import ./story { Story }
-import ./village { Spot }
+import ./village { Spot, Village }
 import ./villagers { Villager }
 
 // Calls `visit` with every way that the route could go on to the last door.
@@ -39,8 +39,22 @@ pub fn story_count(puzzle: Puzzle) -> Int {
 
 // Whether the villagers of some winning route can be passed in an order that prints a misprint.
 pub fn has_order_trap(puzzle: Puzzle) -> Bool {
+  claim if result { order_matters(puzzle) }
+
   var winning = Set<List<Villager>>(), misprinting = Set<List<Villager>>()
   each_ending(Route(puzzle.village()), ending => {
+    invariant every passed in winning {
+      any spots: List<Spot> {
+        wins(puzzle, spots) and passes_just(puzzle.solution.village, spots, passed)
+      }
+    }
+
+    invariant every passed in misprinting {
+      any spots: List<Spot> {
+        misprints(puzzle, spots) and passes_just(puzzle.solution.village, spots, passed)
+      }
+    }
+
     passed = roll_call(ending)
     if puzzle.outcome(ending) == :scoop { winning.add(passed) } else { misprinting.add(passed) }
   })
@@ -48,8 +62,14 @@ pub fn has_order_trap(puzzle: Puzzle) -> Bool {
   winning.any(passed => misprinting.has(passed))
 }
 
+spec fn passes_just(village: Village, spots: [Spot], villagers: [Villager]) -> Bool {
+  every villager: Villager { passes(village, spots, villager) == villagers.has(villager) }
+}
+
 // The villagers whom a route passes, listed the same way whatever order it takes them in.
 fn roll_call(route: Route) -> List<Villager> {
+  claim passes_just(route.village, route.spots, result)
+
   tellers = route.tellers()
   Villager.all.filter(villager => tellers.has(villager))
 }
