@@ -9,6 +9,9 @@ import ./villagers { Villager }
 pub fn each_ending(route: Route, visit: fn(Route)) {
   var walked = copy route
 
+  // Random searches several villages for one click, and looking up lanes was most of that work.
+  exits = Map.of(route.village.spots(), spot => (spot, route.village.neighbors(spot)))
+
   // For each corner from the route's tip onward, these are the steps that are still to be tried.
   var untried: List<List<Spot>> = [walked.open_steps()]
   if walked.has_arrived() { visit(walked) }
@@ -21,8 +24,13 @@ pub fn each_ending(route: Route, visit: fn(Route)) {
 
     if untried[untried.size - 1].pop() is some(next) {
       walked.step(next) catch _ { panic("an open step was refused") }
-      if walked.has_arrived() { visit(walked) }
-      untried.push(walked.open_steps())
+      if walked.has_arrived() {
+        visit(walked)
+        untried.push([])
+      } else {
+        onward = exits.get(next) else panic("a lane leads off the map")
+        untried.push(onward.filter(spot => not walked.spots.has(spot)))
+      }
     } else {
       _ = untried.pop()
       walked.step_back()
