@@ -2,7 +2,7 @@
 
 A puzzle about gossip. "One vicar carried two hares" leaves the village well, and you want the Gazette to print "Four geese carried two vicars". Draw the rumor's route along the lanes. The baker doubles every number, the widow swaps who did what to whom, the twins make every animal bigger, and ten more villagers have habits of their own. The journey is drawn as a comic strip as you go.
 
-There are ten tales, a village of the day, and random villages in three sizes. Every front page that you print is kept as a back issue, whose comic can be read, printed or sent to a friend as a dare. The browser remembers your wins, your back issues, the sound setting, and each village's line and what was rubbed out of it.
+There are ten tales, a village of the day, and random villages in three sizes. A random village can always be won, and the right villagers in the wrong order can always print a misprint there. Every front page that you print is kept as a back issue, whose comic can be read, printed or sent to a friend as a dare. The browser remembers your wins, your back issues, the sound setting, and each village's line and what was rubbed out of it.
 
 It's written in Stet, in HTML and SVG. Stet's pages are experimental, and this one has only been tried in Chromium.
 
@@ -28,6 +28,7 @@ It's written in Stet, in HTML and SVG. Stet's pages are experimental, and this o
 4. **Any legal route through the puzzle's village that brings the headline to the last door wins, and no other does.** Proved, comparing stories part by part. So is that any other route that arrives is a misprint, even one that brings the headline through another village, and that a route which hasn't arrived is neither. That different stories never read the same is only tested.
 5. **Every headline comes from a real route through its village,** so every puzzle can be won. Proved, and so is that a puzzle keeps the fact and the route that it was made from. That the generator finishes, lays out a sound village and picks a headline that needs several doorsteps is only tested, on generated seeds.
 6. **A link keeps giving the same puzzle.** Only tested. edition.tests pins the title, fact, headline and plan of the ten tales, 365 daily villages and 100 random ones of each size. Six links' headlines are checked in the page too. challenge.tests pins the link of every dare in the ten tales and 30 towns, and reads back all those of the tales and six other villages.
+7. **The order matters in every village that Random or "Another village" gives.** It's proved that the village which is drawn has the size that was asked for, and a win and a misprint that pass exactly the same villagers. That's because seeds are drawn until a search finds such a pair, so the rule is checked on every draw. That the drawing finishes, that the search overlooks no pair, that the villages vary, and that the buttons open the one that was drawn are only tested. Of each size's million seeds, about 6% of hamlets, 16% of villages and 37% of towns qualify. The wait was only timed by hand.
 
 These are proved as well:
 
@@ -45,7 +46,7 @@ These are proved as well:
 
 The tests of taps, hints and prompts try every line that can be drawn in eight small villages, against a plain model. Redo is tried in the page on generated moves, reloads and changes of village.
 
-The proofs are about calls that return, so they don't rule out a panic. Indexes, overflow, and that a puzzle's route reaches the last door are checked at run time wherever they aren't proved. No proof is about what's on the screen, or about which values the page hands to these rules. These are only tested: the wording, the drawn line, houses, numbers and ticks, the pictures' contents, saved wins, the page's two addresses, printing and the fit on a phone. The art was only looked at, and the sound hasn't been listened to.
+The proofs are about calls that return, so they don't rule out a panic. Indexes, overflow, and that a puzzle's route reaches the last door are checked at run time wherever they aren't proved. No proof is about what's on the screen, or about which values the page hands to these rules. These are only tested: the wording, the drawn line, houses, numbers and ticks, the pictures' contents, saved wins, the page's two addresses, printing, the fit on a phone and where the cards' commas fall. The art was only looked at, and the sound hasn't been listened to.
 
 ## What the owner has decided
 
