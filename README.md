@@ -22,31 +22,37 @@ It's written in Stet, in HTML and SVG. Stet's pages are experimental, and this o
 
 ## The rules, and what's proved
 
-1. **Each doorstep makes its stated change, and leaves the rest of the story alone.** Proved for every villager and story, against the separate statement of their habits in habits.stet, which has its own lists of sizes, ranks, deeds and word pairs. No proof reads English, so what the page says is only tested: all 13 cards and signs are compared word for word with a copy in cast.tests, and every arrow on a card is tried on a story.
-2. **A route starts at the well, keeps to the village's lanes, never comes to a corner twice, and stops at the last door.** Proved, and so is that every step within those limits is allowed, either way along a lane. A step only joins neighbors on a grid, so such a route can't cross itself. That a tale's plan is read correctly, and that the lanes on the map are the village's, is only tested.
-3. **Each doorstep on the route applies exactly once, in route order.** Proved for the story that's judged, the list of retellings that the comic is drawn from, the list of villagers whose cards are ticked, and the number that each doorstep gets on the map.
-4. **Any legal route through the puzzle's village that brings the headline to the last door wins, and no other does.** Proved, comparing stories part by part. So is that any other route that arrives is a misprint, even one that brings the headline through another village, and that a route which hasn't arrived is neither. That different stories never read the same is only tested.
-5. **Every headline comes from a real route through its village,** so every puzzle can be won. Proved, and so is that a puzzle keeps the fact and the route that it was made from. That the generator finishes, lays out a sound village and picks a headline that needs several doorsteps is only tested, on generated seeds.
-6. **A link keeps giving the same puzzle.** Only tested. edition.tests pins the title, fact, headline and plan of the ten tales, 365 daily villages and 100 random ones of each size. Six links' headlines are checked in the page too. challenge.tests pins the link of every dare in the ten tales and 30 towns, and reads back all those of the tales and six other villages.
-7. **The order matters in every village that Random or "Another village" gives.** It's proved that the village which is drawn has the size that was asked for, and a win and a misprint that pass exactly the same villagers. That's because seeds are drawn until a search finds such a pair, so the rule is checked on every draw. That the drawing finishes, that the search overlooks no pair, that the villages vary, and that the buttons open the one that was drawn are only tested. Of each size's million seeds, about 6% of hamlets, 16% of villages and 37% of towns qualify. The wait was only timed by hand.
+The proofs are about the rules, and not about the page that uses them. So for everything below, these are only tested:
 
-These are proved as well:
+- **What's shown:** the wording, the drawn lanes, line, houses, numbers and ticks, the pictures' contents, printing, the fit on a phone and where the cards' commas fall.
+- **The controls:** that each button, key, gesture and address hands the right values to the right rule.
+- **Saving:** that lines, Redo, wins and back issues are saved, read back for the right village or dare, and shared between tabs.
 
-- **A tap** ends the line at the corner that was tapped, or is refused and changes nothing. A tap on the line always cuts it back, and one elsewhere adds no doorstep but the one that was tapped. That it takes the shortest clear way, and is refused only if there's none, is only tested.
-- **A step by drag or arrow key** rubs out the last lane if it retraces it, and otherwise is taken just when it's legal. Working out which corner was meant is only tested.
-- **A hint** leads on to a winning route, and only a player who has won gets none. It's kept while the player goes back to where it starts, and still leads to that win. That the search always finds one, says "This line can't win" only when that's so, keeps all of the line that it can and heads for the nearest win is only tested.
+Nor do the proofs rule out a panic. Indexes and overflow are checked at run time wherever they aren't proved. The art was only looked at, and the sound hasn't been listened to.
+
+1. **Each doorstep makes its stated change, and leaves the rest of the story alone.** Proved for every villager and story, against a separate statement of their habits in habits.stet. That the cards say the same is only tested: all 13 cards and signs are compared word for word with a copy in cast.tests, and every arrow on a card is tried on a story.
+2. **A route starts at the well, keeps to the village's lanes, never comes to a corner twice, and stops at the last door.** Proved, and so is that every step within those limits is allowed. A step only joins neighbors on a grid, so such a route can't cross itself. That a tale's plan is read correctly is only tested.
+3. **Each doorstep on the route applies exactly once, in route order.** Proved for the story that's judged, the retellings in the comic, the villagers whose cards are ticked, and the number that each doorstep gets on the map.
+4. **Any legal route through the village that brings the headline to the last door wins, and no other does.** Proved, and so is that any other route is a misprint if it has arrived, and neither if it hasn't. Stories are compared part by part. That different stories never read the same is only tested.
+5. **Every headline comes from a real route through its village,** so every puzzle can be won. It's proved that the headline is what the puzzle's own route makes of its fact. That this route reaches the last door is checked whenever a puzzle is made. That the generator finishes, and lays out a sound village, is only tested.
+6. **A link keeps giving the same puzzle.** Only tested. edition.tests pins the ten tales, 365 daily villages and 100 random ones of each size. challenge.tests pins the link of every dare in the ten tales and 30 towns, and reads back all those of the tales and six other villages.
+7. **The order matters in every village that Random or "Another village" gives.** The rule is checked on every draw: villages are drawn until a search finds a win and a misprint that pass exactly the same villagers. It's proved that the village which is chosen really has such a pair, and is labeled with the size that was asked for. That it has that size's map and gossips, and needs enough doorsteps, is only tested. So is that the drawing finishes, that the search overlooks no pair, and that the villages vary. The wait was only timed by hand. About 6% of hamlets, 16% of villages and 37% of towns qualify, out of a million seeds each.
+
+These are proved as well, except where they say otherwise:
+
+- **A tap** ends the line at the corner that was tapped, or is refused and changes nothing. A tap on the line always cuts it back, and one elsewhere adds no doorstep but the one that was tapped. The choice of way is only tested: it's the shortest clear one that leaves the Gazette within reach, or failing that the shortest clear one, and a tap is refused only if there's none.
+- **A step by drag or arrow key** rubs out the last lane if it retraces it, and otherwise is taken just when it's legal.
+- **A hint** leads on to a winning route, and only a player who has won gets none. It stays good while the player goes back to where it starts. It's only tested that the search always finds one, says "This line can't win" only when that's so, keeps all of the line that it can, and heads for the nearest win.
 - **A headline has a red word** just when it says something that the rumor doesn't. Which words are red is only tested.
-- **The prompt under the map** announces a scoop just when the player has won. It sends them on to the Gazette only if they have the headline and can still win. Its words, and when each of the other prompts is chosen, are only tested.
-- **A saved line** is walked again in full if it's legal, and never gives an illegal route. Saving it, and reading it back for the right village, is only tested.
-- **Redo** gives a legal line through the same village, which begins with the line on the map, whatever was saved. That's the line as it was last drawn: rubbing out doesn't change it, and drawing a lane or redoing leaves nothing to redo. A sound save of it is read back in full. Saving it for the right village, the button and its key, clearing a hint or a complaint, and the lack of a fanfare are only tested.
-- **Adding a win to the list** marks that village as won, whatever its kind, and changes no other village. A dare's win marks that dare and no village, and a village's marks no dare. That two dares never share a tick, that every win is added and saved, that nothing else is, that the ticks follow the list, and which date is today are only tested.
-- **Every back issue** is what a legal route through its village prints, whatever was saved, and no story is filed twice. Filing a finished line puts its story on file, at the end if it's new, and never loses or moves another. An issue's route gives way just to one with fewer lanes for the same story. Of a list of saved routes, each sound one's story is filed, and nothing else is. When a line is filed, saving and reading the routes, sharing them between tabs and dares, and the total are only tested.
-- **A dare** has its village's own map and fact, and a headline that its link names, that a legal route there prints, and that isn't the dull fact. Every story but the dull fact gets a link. That a sound link is never taken for a garbled one, that different stories have different links, and that each dare keeps its own line and Redo are only tested.
-- **No note is played** unless the browser has just been asked, and allows sound. That proof rests on Stet's experimental model of a page, and the asking itself was only tried by hand.
+- **The prompt under the map** announces a scoop just when the player has won. It sends them on to the Gazette only if they have the headline and can still win. When each of the other prompts is chosen is only tested.
+- **A saved line** is put back in full if it's legal, and never gives an illegal route.
+- **Redo** gives the line as it was last drawn. Whatever was saved, that's a legal line through the same village, and begins with the line on the map. Rubbing out doesn't change it, and drawing a lane or redoing leaves nothing to redo. An undamaged save of it is put back in full. That Redo clears a hint or a complaint, and plays no fanfare, is only tested.
+- **Adding a win to the list** marks that village or dare as won, and loses no earlier win. A village's win marks nothing else, and a dare's marks no village. It's only tested that two dares never share a tick, that every win is added and nothing else is, and which date is today.
+- **Every back issue** is what a legal route through its village prints, whatever was saved, and no story is filed twice. A new story is filed at the end, and no other is lost or moved. An issue's route is replaced just when one with fewer lanes prints the same story. Of the saved routes that can be read, all the legal, finished ones have their stories filed, and no others do. When a line is filed, and how many stories there are to find, are only tested.
+- **A dare** has its village's own map and fact. Its headline is the one that its link names, can be printed by a legal route there, and isn't the dull fact. Every story but the dull fact gets a link. That this link opens a dare for that very story, and that different stories have different links, is only tested.
+- **No note is played** unless the browser has just been asked, and allows sound. That proof rests on Stet's experimental model of a page, and the asking itself was only tried by hand. That the Sound button silences the game is only tested.
 
 The tests of taps, hints and prompts try every line that can be drawn in eight small villages, against a plain model. Redo is tried in the page on generated moves, reloads and changes of village.
-
-The proofs are about calls that return, so they don't rule out a panic. Indexes, overflow, and that a puzzle's route reaches the last door are checked at run time wherever they aren't proved. No proof is about what's on the screen, or about which values the page hands to these rules. These are only tested: the wording, the drawn line, houses, numbers and ticks, the pictures' contents, saved wins, the page's two addresses, printing, the fit on a phone and where the cards' commas fall. The art was only looked at, and the sound hasn't been listened to.
 
 ## What the owner has decided
 
