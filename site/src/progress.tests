@@ -205,7 +205,7 @@ type Step = press(Key) | tap_baker | hint | redo | reload | change_village
 type Steps = List<Step> where it.size <= 12
 data Lines { shown: Text, last_drawn: Text }
 
-fn corner_count(tab: BrowserTab) -> Int { tab.count(css(".spot[aria-pressed=true]")) }
+pub fn corner_count(tab: BrowserTab) -> Int { tab.count(css(".spot[aria-pressed=true]")) }
 
 test "after any steps, Redo gives the line as it was last drawn in that village" (steps: Steps)
     with Speaker = FakeSpeaker {} {

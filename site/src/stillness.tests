@@ -1,0 +1,91 @@
+// Nothing that's done to the line moves the map or its buttons from under the pointer.
+import test_tabs { BrowserTab, css, open_blank_tab, wait }
+import ./app { prompt, rumor }
+import ./game { steer }
+import ./progress { corner_count }
+import ./sound { FakeSpeaker }
+import ./speaker { Speaker }
+
+with test_tabs, Speaker = FakeSpeaker {}
+
+fn open_window(address: Str, width: Int, height: Int) -> BrowserTab {
+  tab = open_blank_tab()
+  tab.resize(width, height)
+  tab.visit(address)
+  tab
+}
+
+fn lane_count(tab: BrowserTab) -> Int { corner_count(tab) - 1 }
+
+fn scroll_down(tab: BrowserTab, pixels: F64) {
+  tab.scroll_by(css(".map"), 0.0, pixels)
+  wait(1s)
+}
+
+fn scroll_to_bottom(tab: BrowserTab) { scroll_down(tab, 10_000.0) }
+
+// The line is one lane short of a win, and its strip has two rows.
+fn nearly_win_tale_7(width: Int, height: Int) -> BrowserTab {
+  tab = open_window("/?village=tale-7", width, height)
+  steer(tab, "eeeenwwnwwneeese")
+  tab
+}
+
+// Clicks this far to the right of a button's middle, and then again wherever that leaves the mouse.
+fn click_in_place(tab: BrowserTab, button: Str, times: Int, offset: F64 = 0.0) {
+  box = tab.bounding_box(button)
+  tab.point_at(button, box.width / 2.0 + offset, box.height / 2.0)
+  for _ in 0..times {
+    tab.pointer_down()
+    tab.pointer_up()
+  }
+}
+
+// A hand slips on the screen, so the slip is measured from wherever the button has got to.
+fn press_and_slip(tab: BrowserTab, corner: Str, is_finger: Bool) {
+  box = tab.bounding_box(corner)
+  (x, y) = (box.width / 2.0, box.height / 2.0)
+  if is_finger {
+    tab.finger_down(corner, x, y)
+    tab.finger_move(corner, x + 2.0, y + box.y - tab.bounding_box(corner).y)
+    tab.finger_up()
+  } else {
+    tab.point_at(corner, x, y)
+    tab.pointer_down()
+    tab.point_at(corner, x + 1.0, y + box.y - tab.bounding_box(corner).y)
+    tab.pointer_up()
+  }
+}
+
+test "on a scrolled page, a click or a tap that slips backs up to its corner, and can be redone" {
+  set_time_limit(120s)
+  (corner, lanes, story) = each(
+    ("the Hermit", 2, "One mayor kissed two hogs behind the barn"),
+    ("the well", 0, "One mayor missed two hogs behind the barn"),
+  )
+  is_finger = each(false, true)
+  tab = if is_finger { nearly_win_tale_7(1180, 820) } else { nearly_win_tale_7(1400, 900) }
+
+  // This goes as far down as leaves the map's last row in view.
+  scroll_down(tab, tab.bounding_box(corner).y - 10.0)
+  map = tab.bounding_box(css(".map"))
+  expect map.y < -300.0
+  press_and_slip(tab, corner, is_finger)
+  expect lane_count(tab) == lanes and tab.bounding_box(css(".map")) == map
+  expect rumor(tab) == story
+  tab.click("Redo")
+  expect lane_count(tab) == 16
+  tab.press("up")
+  expect prompt(tab).starts_with("Scoop!")
+}
+
+test "on a scrolled page, five clicks on Undo rub out five lanes" {
+  tab = nearly_win_tale_7(1400, 900)
+  scroll_to_bottom(tab)
+  (map, undo) = (tab.bounding_box(css(".map")), tab.bounding_box("Undo"))
+  click_in_place(tab, "Undo", 5)
+  expect lane_count(tab) == 11
+  expect tab.bounding_box(css(".map")) == map and tab.bounding_box("Undo") == undo
+  tab.click("Redo")
+  expect lane_count(tab) == 16
+}
