@@ -1,8 +1,10 @@
 // Nothing that's done to the line moves the map or its buttons from under the pointer.
-import test_tabs { BrowserTab, css, open_blank_tab, wait }
+import random
+import test_tabs { BoundingBox, BrowserTab, css, open_blank_tab, wait }
 import ./app { prompt, rumor }
+import ./back_issues { tally }
 import ./game { steer }
-import ./progress { corner_count }
+import ./progress { corner_count, has_tick }
 import ./sound { FakeSpeaker }
 import ./speaker { Speaker }
 
@@ -88,4 +90,69 @@ test "on a scrolled page, five clicks on Undo rub out five lanes" {
   expect tab.bounding_box(css(".map")) == map and tab.bounding_box("Undo") == undo
   tab.click("Redo")
   expect lane_count(tab) == 16
+}
+
+// Where everything that has to keep still is on the screen.
+fn places(tab: BrowserTab) -> List<BoundingBox> { tab.bounding_boxes(css(".map")) }
+
+// A move is a direction in the village, or else a command's key. A phone's map stands upright.
+fn key_for(move: Str, width: Int) -> Text {
+  way = ["n", "e", "s", "w"].find(move) else return move
+  if width <= 600 {
+    ["left", "down", "right", "up"][way]
+  } else {
+    ["up", "right", "down", "left"][way]
+  }
+}
+
+// In the last tale, this is refused, wins, is rubbed out and redone, gets a hint, and is
+// misprinted.
+const tour = "w n n e e e s s w n w s s e e e n backspace y r y r e e h e e r"
+
+// These are on each side of each width where the layout changes, and in between.
+const windows = [
+  (320, 640), (390, 800), (600, 900), (601, 900), (820, 1100), (1099, 700), (1100, 650),
+  (1400, 900), (1920, 950),
+]
+
+test "in any window, however it's scrolled, no move shifts anything under the pointer" {
+  set_time_limit(240s)
+  (width, height) = windows[each(0..windows.size)]
+  tab = open_window("/?village=tale-10", width, height)
+  var luck = random.new(width)
+  for move in tour.words() {
+    scroll_to_bottom(tab)
+    if luck.chance(0.5) { scroll_down(tab, -F64(luck.below(1500))) }
+    before = places(tab)
+    tab.press(key_for(move, width))
+    wait(1s)
+    expect places(tab) == before
+    if tab.count(css("dialog")) > 0 {
+      tab.click("Close")
+      expect places(tab) == before
+    }
+  }
+
+  expect has_tick(tab) and tally(tab) == "2 of 189"
+}
+
+test "at any width, a title's tick doesn't shift anything under the pointer" {
+  set_time_limit(120s)
+  tab = open_window("/?village=tale-3&dare=six-frogs-carried-three-mayors-by-the-pond", 1400, 900)
+  before = places_by_width(tab)
+  steer(tab, "eeswsee")
+  tab.press("r")
+  expect has_tick(tab) and places_by_width(tab) == before
+}
+
+// The steps are narrower than a tick, so one of them leaves it no room beside the title.
+fn places_by_width(tab: BrowserTab) -> List<List<BoundingBox>> {
+  var found = List<List<BoundingBox>>()
+  for width in 240..400 by 15 {
+    tab.resize(width, 900)
+    found.push(places(tab))
+  }
+
+  tab.resize(1400, 900)
+  found
 }
