@@ -59,6 +59,7 @@ The tests of taps, hints and prompts try every line that can be drawn in eight s
 - **A random village promises that the order matters,** and that it can be won. That goes for all three sizes in Random, and for "Another village". The page doesn't say which doors are the trap.
 - **The order matters** when two legal routes to the Gazette pass exactly the same villagers, and one wins while the other prints a misprint. One such pair is enough. An order that no legal route can walk doesn't count, and nor does a misprint that passes one villager more or fewer.
 - A random hamlet has 4 gossips and needs at least 3 doorsteps, a village has 6 and needs 4, and a town has 8 and needs 6. The tales and the Daily make no promise about order.
+- **Nothing that's done to the line moves the map,** however the page is scrolled.
 - On a villager's card, a comma stays with the word before it.
 - **Redo puts back the whole line,** as it stood just after the player last drew a lane in that village, whatever mix of Start over, taps, Undo and retracing took it off. It clears a hint or a complaint.
 - **Drawing a lane leaves nothing to redo,** even if it's the lane that was just rubbed out. Redo is then disabled, and Y does nothing. A refused move, a hint, a reload or a visit to another village loses nothing.
@@ -81,6 +82,7 @@ The tests of taps, hints and prompts try every line that can be drawn in eight s
 - The twins turn a whale into a mega-whale, so there's always a bigger animal. The butler stops at king and the matchmaker at marriage, as their cards say.
 - The widow swaps the two parties whole, with their numbers, hats and drink.
 - The wrong story still gets its comic, stamped as a misprint, and you can back up from there.
+- If the strip gets shorter on a scrolled page, blank paper is left below it, until the player scrolls back and moves again.
 - A village keeps one line. If it's open in two tabs, each has its own line and its own Redo, and those of the later move are kept.
 - A saved line that has nothing to redo saved with it counts as just drawn. A damaged one is kept as far as it's legal, and so is a damaged Redo.
 - Random passes over the villages where the order doesn't matter, but their links still open them, with their lines, ticks and back issues. So an old or hand-typed link makes no promise about order, and nor does a dare.

@@ -17,7 +17,10 @@
   --font-heading: "Iowan Old Style", "Palatino Linotype", Palatino, Georgia, "Liberation Serif", serif;
 }
 
-body { background: var(--paper); color: var(--ink); }
+/* A scroll bar that came and went with the length of the strip would move the map sideways. */
+html { overflow-y: scroll; }
+
+html, body { background: var(--paper); color: var(--ink); }
 
 dialog { border: 2.5px solid var(--ink); background: var(--paper); color: var(--ink); }
 dialog h2 { color: var(--red); font: italic 900 28px/1.1 var(--font-heading); }
@@ -54,6 +57,6 @@ main button:not(.plain, .ghost, .primary) { background: var(--sheet); }
 
 /* The comic is printed by itself, without the game or the back issues behind it. */
 @media print {
-  body { background: white; }
+  html, body { background: white; }
   .page:has(.finale) .top, .game:has(.finale) > :is(section, .back-issues) { display: none; }
 }

@@ -6,6 +6,13 @@
     "journey journey journey" auto
     / clamp(250px, 20%, 310px) minmax(0, 1fr) clamp(236px, 20%, 300px);
   gap: 16px 26px;
+  /* The browser would scroll to keep a panel or a card still, and move the map to do it. */
+  overflow-anchor: none;
+}
+
+/* This stands unseen where the window was at the last move, so the page always reaches that far. */
+@media screen {
+  .prop { position: absolute; width: 1px; height: 100dvh; visibility: hidden; }
 }
 
 h2 {
@@ -19,8 +26,9 @@ h2 {
 .wanted { grid-area: wanted; --headline-size: 19px; }
 .latest { grid-area: latest; --speech-size: 18px; }
 .board { grid-area: board; }
-.board h2 { color: var(--ink); text-align: center; margin-bottom: 8px; outline: none; }
-.board .won::after { margin-left: 6px; vertical-align: top; }
+.board h2 { color: var(--ink); text-align: center; margin-bottom: 8px; padding-inline: 12px; outline: none; }
+/* The tick takes no room, since a title that wrapped would push the map down. */
+.board .won::after { position: absolute; margin-left: 6px; }
 .cast { grid-area: cast; }
 .journey { grid-area: journey; margin-top: 8px; padding-top: 14px; border-top: 4px double var(--ink); }
 .journey h2 { margin-bottom: 12px; text-align: center; }

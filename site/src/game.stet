@@ -1,4 +1,5 @@
 // One puzzle, as it's being played.
+import browser
 import storage
 import viewport
 import widgets/shortcuts
@@ -45,6 +46,9 @@ pub view Game(challenge: Challenge, files: cabinet, children: view()) {
   var drag: Drag? = none
   var shows_finale = false
   var shows_issues = false
+
+  // How far down the page was scrolled when the line last changed.
+  var scrolled = 0.0
   var listener = shortcuts.Listener()
 
   live route = @trail.route
@@ -110,6 +114,7 @@ pub view Game(challenge: Challenge, files: cabinet, children: view()) {
     if @hint is some(advice) and not advice.outlasts(@route, moved) { @hint = none }
     @trail.move_to(moved)
     @is_restored = false
+    hold_page()
     save()
   }
 
@@ -119,8 +124,12 @@ pub view Game(challenge: Challenge, files: cabinet, children: view()) {
     @hint = none
     @trail.redo()
     @is_restored = true
+    hold_page()
     save()
   }
+
+  // A shorter strip makes a shorter page, which the browser would have to scroll back.
+  fn hold_page() { @scrolled = window.scroll_y.ceil() }
 
   // Both are saved every time, so that one tab's line is never paired with another's Redo.
   fn save() {
@@ -200,6 +209,7 @@ pub view Game(challenge: Challenge, files: cabinet, children: view()) {
         <h2>"How it got about"</h2>
         <StripSoFar puzzle={@puzzle} route={@route}/>
       </section>
+      <div class="prop" style.top="{@scrolled}px"></div>
       if @shows_finale {
         <Finale challenge={challenge} route={@route} on.close={@shows_finale = false}/>
       }
