@@ -92,6 +92,19 @@ test "on a scrolled page, five clicks on Undo rub out five lanes" {
   expect lane_count(tab) == 16
 }
 
+test "after a win, four clicks on Undo rub out four lanes" {
+  set_time_limit(120s)
+  (width, height) = each((1400, 900), (1366, 768), (820, 1100))
+  tab = open_window("/?village=tale-3", width, height)
+  steer(tab, "sseenwneess")
+  wait(1s)
+  tab.click("Close")
+  click_in_place(tab, "Undo", 4, offset: each(20.0, 0.0))
+  expect lane_count(tab) == 7
+  tab.click("Redo")
+  expect lane_count(tab) == 11 and prompt(tab).starts_with("Scoop!")
+}
+
 // Where everything that has to keep still is on the screen.
 fn places(tab: BrowserTab) -> List<BoundingBox> { tab.bounding_boxes(css(".map")) }
 
