@@ -162,9 +162,9 @@ test "only the back issue's comic is printed" {
   expect tab.texts(css("h1, h2, button")) == ["From the back issues"]
 }
 
-const last_tale_stories = every_story(tales.all[9].puzzle())
+pub const last_tale_stories = every_story(tales.all[9].puzzle())
 
-fn open_last_tale(filed: Int) -> BrowserTab {
+pub fn open_last_tale(filed: Int) -> BrowserTab {
   tab = open_blank_tab()
   var routes = last_tale_stories.values()
   routes.truncate(filed)

@@ -2,11 +2,14 @@
 import random
 import test_tabs { BoundingBox, BrowserTab, css, open_blank_tab, wait }
 import ./app { prompt, rumor }
-import ./back_issues { tally }
+import ./back_issues { last_tale_stories, open_last_tale, tally }
 import ./game { steer }
 import ./progress { corner_count, has_tick }
+import ./prompts { spot_name }
 import ./sound { FakeSpeaker }
 import ./speaker { Speaker }
+import ./tales
+import ./wording { sentence }
 
 with test_tabs, Speaker = FakeSpeaker {}
 
@@ -106,7 +109,9 @@ test "after a win, four clicks on Undo rub out four lanes" {
 }
 
 // Where everything that has to keep still is on the screen.
-fn places(tab: BrowserTab) -> List<BoundingBox> { tab.bounding_boxes(css(".map")) }
+fn places(tab: BrowserTab) -> List<BoundingBox> {
+  [css(".map"), "Undo", "Redo", "Start over"].map(target => tab.bounding_box(target))
+}
 
 // A move is a direction in the village, or else a command's key. A phone's map stands upright.
 fn key_for(move: Str, width: Int) -> Text {
@@ -149,23 +154,43 @@ test "in any window, however it's scrolled, no move shifts anything under the po
   expect has_tick(tab) and tally(tab) == "2 of 189"
 }
 
-test "at any width, a title's tick doesn't shift anything under the pointer" {
-  set_time_limit(120s)
-  tab = open_window("/?village=tale-3&dare=six-frogs-carried-three-mayors-by-the-pond", 1400, 900)
-  before = places_by_width(tab)
-  steer(tab, "eeswsee")
-  tab.press("r")
-  expect has_tick(tab) and places_by_width(tab) == before
-}
-
-// The steps are narrower than a tick, so one of them leaves it no room beside the title.
-fn places_by_width(tab: BrowserTab) -> List<List<BoundingBox>> {
+fn places_by_width(tab: BrowserTab, widths: [Int]) -> List<List<BoundingBox>> {
   var found = List<List<BoundingBox>>()
-  for width in 240..400 by 15 {
+  for width in widths {
     tab.resize(width, 900)
     found.push(places(tab))
+
+    // However long the prompt is, it lies clear between the map and the buttons.
+    words = tab.bounding_box(css(".prompt"))
+    expect not found[found.size - 1].any(box => box.overlaps(words))
   }
 
   tab.resize(1400, 900)
   found
+}
+
+test "at any width, a title's tick doesn't shift anything under the pointer" {
+  set_time_limit(120s)
+
+  // The steps are narrower than a tick, so one of them leaves it no room beside the title.
+  widths = List.filled_by(11, i => 240 + 15 * i)
+  tab = open_window("/?village=tale-3&dare=six-frogs-carried-three-mayors-by-the-pond", 1400, 900)
+  before = places_by_width(tab, widths)
+  steer(tab, "eeswsee")
+  tab.press("r")
+  expect has_tick(tab) and places_by_width(tab, widths) == before
+}
+
+test "at any width, a long prompt or a longer count doesn't shift anything under the pointer" {
+  set_time_limit(120s)
+  widths = [280, 320, 360, 390, 430, 500, 601, 700, 820, 1100, 1250, 1400]
+  tab = open_last_tale(9)
+  before = places_by_width(tab, widths)
+  longest = last_tale_stories.keys().max_by(story => sentence(story).size) else panic("no story")
+  for spot in last_tale_stories[longest][1..] {
+    tab.press_in(spot_name(tales.all[9].puzzle().village(), spot), "enter")
+  }
+
+  expect prompt(tab).starts_with("Misprint!") and tally(tab) == "10 of 189"
+  expect places_by_width(tab, widths) == before
 }
