@@ -59,7 +59,7 @@ The tests of taps, hints and prompts try every line that can be drawn in eight s
 - **A random village promises that the order matters,** and that it can be won. That goes for all three sizes in Random, and for "Another village". The page doesn't say which doors are the trap.
 - **The order matters** when two legal routes to the Gazette pass exactly the same villagers, and one wins while the other prints a misprint. One such pair is enough. An order that no legal route can walk doesn't count, and nor does a misprint that passes one villager more or fewer.
 - A random hamlet has 4 gossips and needs at least 3 doorsteps, a village has 6 and needs 4, and a town has 8 and needs 6. The tales and the Daily make no promise about order.
-- **Nothing that's done to the line moves the map,** however the page is scrolled.
+- **Nothing that's done to the line moves the map, Undo, Redo or Start over,** however the page is scrolled, and whether or not the line wins.
 - On a villager's card, a comma stays with the word before it.
 - **Redo puts back the whole line,** as it stood just after the player last drew a lane in that village, whatever mix of Start over, taps, Undo and retracing took it off. It clears a hint or a complaint.
 - **Drawing a lane leaves nothing to redo,** even if it's the lane that was just rubbed out. Redo is then disabled, and Y does nothing. A refused move, a hint, a reload or a visit to another village loses nothing.

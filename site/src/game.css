@@ -33,14 +33,18 @@ h2 {
 .journey { grid-area: journey; margin-top: 8px; padding-top: 14px; border-top: 4px double var(--ink); }
 .journey h2 { margin-bottom: 12px; text-align: center; }
 
-.prompt {
-  align-content: center;
+/* The longest prompt sets this height, unseen, so that the one that's shown can't move the buttons. */
+.prompt-room {
+  position: relative;
+  display: flex;
+  align-items: center;
   min-height: 2.5em;
   margin: 12px 0 4px;
   font: 17px/1.25 var(--font-heading);
-  text-align: center;
 }
 
+.prompt-room::before { content: attr(data-longest); visibility: hidden; }
+.prompt { position: absolute; width: 100%; margin: 0; text-align: center; }
 .prompt.refused { color: var(--red); font-weight: bold; }
 
 .unsaved { margin: 8px 0 0; color: var(--faint-ink); text-align: center; }

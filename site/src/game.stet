@@ -179,9 +179,11 @@ pub view Game(challenge: Challenge, files: cabinet, children: view()) {
           on.tap={tap(value)}
           on.sweep={sweep(value)}
         />
-        <p class="prompt" class.refused={@prompt is :refused(_)} role="status">
-          {@prompt.words(@route)}
-        </p>
+        <div class="prompt-room" data-longest={prompts.longest.words(@route)}>
+          <p class="prompt" class.refused={@prompt is :refused(_)} role="status">
+            {@prompt.words(@route)}
+          </p>
+        </div>
         <Tools
           is_at_well={@route.spots.size == 1}
           can_redo={@trail.can_redo()}

@@ -2,7 +2,7 @@
 import ./puzzle { Puzzle, rumor, wins }
 import ./route { Refusal, Route, is_start_of }
 import ./search { Hint, can_arrive, shortest_win }
-import ./story { Story }
+import ./story { Animal, Party, Story, people }
 import ./village { Spot, Village }
 import ./wording { phrases, sentence }
 
@@ -20,6 +20,21 @@ pub type Prompt =
 
 pub const no_clear_way = "Your own line or someone's door is in the way."
 const how_to_back_up = "Tap a corner of your line to back up."
+
+// The page leaves room for this one, since no village has a prompt with more letters.
+pub const longest = Prompt.misprint(
+  Story(
+    Party {
+      count: 12,
+      creature: :animal(Animal { species: :whale, megas: 1 }),
+      is_tipsy: true,
+      has_hats: true,
+    },
+    :watched,
+    people(12, :farmer),
+    :barn,
+  )
+)
 
 pub table explain(refusal: Refusal) -> Str {
   :no_lane         => "No lane runs that way."

@@ -1,6 +1,8 @@
-import ./model { every_line, finished_lines, goes_on_from, route_along, small_puzzles }
+import ./generator { generate }
+import ./model { every_line, every_story, finished_lines, goes_on_from, route_along, small_puzzles }
 import ./puzzle { hamlet }
 import ./story { animals, people }
+import ./tales
 import ./villagers { Villager }
 
 test "a word too many is named, since the headline has no red word to show it" {
@@ -28,5 +30,15 @@ test "from any line, advice to tap names a corner" {
     route = route_along(puzzle.village(), line)
     advice = next_step(puzzle, route, none, none).words(route).lower_ascii()
     expect advice.contains("tap") == advice.contains("tap a corner")
+  }
+}
+
+test "no misprint in a tale or a town is longer than the prompt that the page leaves room for" {
+  set_time_limit(120s)
+  number = each(0..20)
+  puzzle = if number < 10 { tales.all[number].puzzle() } else { generate(:town, number) }
+  route = Route(puzzle.village())
+  for story, _ in every_story(puzzle) {
+    expect Prompt.misprint(story).words(route).size <= longest.words(route).size
   }
 }
