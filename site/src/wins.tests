@@ -1,6 +1,9 @@
 // A win is saved, or the player is told that it wasn't.
+import json
+import random
 import test_tabs { BrowserTab, css, open_tab }
 import ./game { steer }
+import ./progress { has_tick }
 import ./sound { FakeSpeaker }
 import ./speaker { Speaker }
 
@@ -49,4 +52,86 @@ test "a second win that can't be saved gets its tick, and a warning of its own" 
   (one, _) = after_failed_save()
   win(one, 1)
   expect ticks(one) == "1 3" and take_warning(one)
+}
+
+const dare_words = "six-frogs-carried-three-mayors-by-the-pond"
+
+fn stored_wins(tab: BrowserTab) -> List<Text> {
+  text = tab.stored(:local, "progress") else return []
+  json.parse(text).at("won").decode<List<Text>>().sorted()
+}
+
+type Step = win_tale | win_dare | fill_or_make_room | reload
+
+test "whatever two tabs do, each win is saved or warned of, and none is lost" {
+  set_time_limit(120s)
+  var luck = random.new(each(0..16))
+  tabs = [open_fresh(), open_fresh()]
+  var saved = Set<Text>(), unsaved = [Set<Text>(), Set<Text>()], is_full = false
+  for _ in 0..14 {
+    (here, tale) = (luck.below(2), 1 + luck.below(4))
+    tab = tabs[here]
+
+    // Half of the steps win a tale.
+    step = if luck.chance(0.5) { Step.win_tale } else { Step.all[1 + luck.below(3)] }
+    match step {
+      :win_tale => {
+        win(tab, tale)
+        unsaved[here].add("tale-{tale}")
+      }
+      :win_dare => {
+        tab.visit("/?village=tale-3&dare={dare_words}")
+        steer(tab, "eeswsee")
+        tab.press("r")
+        expect has_tick(tab)
+        unsaved[here] = Set.of([Text("dare-tale-3/{dare_words}")])
+      }
+      :fill_or_make_room => {
+        is_full = not is_full
+        tab.set_storage_full(is_full)
+      }
+      :reload => {
+        tab.reload()
+        unsaved[here] = Set()
+      }
+    }
+
+    is_win = step is :win_tale | :win_dare
+    if is_win and not is_full {
+      for id in unsaved[here] { saved.add(id) }
+    }
+
+    expect take_warning(tab) == (is_win and unsaved[here].any(id => not saved.has(id)))
+    expect stored_wins(tab) == saved.keys().sorted()
+    for i, onlooker in tabs {
+      won = [1, 2, 3, 4].filter(n => saved.has("tale-{n}") or unsaved[i].has("tale-{n}"))
+      expect ticks(onlooker) == won.map(n => "{n}").join(" ")
+    }
+  }
+}
+
+test "a tab that didn't hear of another's win doesn't save over it" {
+  tab = open_fresh()
+  tab.store(:local, "progress", `{"won":["tale-2"]}`, is_heard: false)
+  win(tab, 1)
+  expect ticks(tab) == "1 2" and ticks(open_fresh()) == "1 2"
+}
+
+test "a win that another tab saves over at the same moment is saved again, or warned of" {
+  tab = open_fresh()
+  win(tab, 1)
+  is_full = each(false, true)
+  tab.set_storage_full(is_full)
+  tab.store(:local, "progress", `{"won":["tale-2"]}`)
+  expect ticks(tab) == "1 2" and take_warning(tab) == is_full
+  expect ticks(open_fresh()) == (if is_full { "2" } else { "1 2" })
+}
+
+test "clearing the site's data clears the ticks that were saved" {
+  tab = open_fresh()
+  win(tab, 1)
+  tab.store(:local, "progress", none)
+  expect ticks(tab) == ""
+  win(tab, 2)
+  expect ticks(open_fresh()) == "2"
 }
