@@ -66,6 +66,7 @@ The tests of taps, hints and prompts try every line that can be drawn in eight s
 - **Redo only ever gives a legal line through this village, which begins with the line on the map,** even if what was saved has been damaged.
 - **A winning line that's put back is a win,** but plays no fanfare, and its comic doesn't open by itself.
 - **A village has a tick beside its title just when this browser has won it,** whatever its line is now. The Daily button has one just when the village for the player's own date has been won, and loses it within a minute of midnight.
+- **A win is saved, or the page says that it wasn't,** in a village or a dare. No other tab or earlier failure loses it. One that couldn't be saved keeps its tick while its tab is open, and is saved with that tab's next win, if there's room by then.
 - **A story is filed as a back issue whenever the line on the map ends at the Gazette,** scoop or misprint, even if the line was saved or redone. A drag that only brushes the Gazette files nothing.
 - **Each story is filed once, in the order first found, and no play loses it.** It keeps the player's route with the fewest lanes, and on a tie the earlier one. Reading back issues changes no line, Redo or hint.
 - **Every back issue and every dared headline is what a legal route through that village prints,** whatever was saved or put in the link. A damaged issue is dropped, and the sound ones stay.
@@ -89,6 +90,7 @@ The tests of taps, hints and prompts try every line that can be drawn in eight s
 - A link that dares the village's own headline is just that village's puzzle, with no notice. A dare whose village is missing or garbled isn't played in another.
 - While a dare is open, no tale is marked as the current one, and its number leads to the tale's own puzzle.
 - Escape in a back issue's comic goes back to the list. A winning comic waits until the back issues are closed.
+- The warning that a win couldn't be saved stays until it's dismissed, or that tab saves its wins. Clearing the site's data clears the saved ticks, even in an open tab.
 - Back issues that can't be saved pass between a village and its dares, and are saved with the next finished line if there's room by then. The page says when they can't be.
 
 ## The code
@@ -103,4 +105,4 @@ It's all in site/src, with each file's tests and styles beside it. model.tests h
 | The page | app, masthead, game, map, tools, cast, comic, gazette, finale, back_issues, help, progress, filing, sound, speaker |
 | The drawings | art/ |
 
-Of Stet's parts, it uses the look, icons, dialog, menus, toasts, tooltips and shortcuts. It leaves out extra/undo, since a route is its own history, and Redo puts back a whole saved line and not one step; extra/zoomable, since a drag on the map has to draw and not pan; and widgets/tabs, since each tale is a link with an address of its own, and the arrow keys are for walking. Back issues are saved through `Storage` and not a slot, since a slot that has failed to save stops hearing other tabs.
+Of Stet's parts, it uses the look, icons, dialog, menus, toasts, tooltips and shortcuts. It leaves out extra/undo, since a route is its own history, and Redo puts back a whole saved line and not one step; extra/zoomable, since a drag on the map has to draw and not pan; and widgets/tabs, since each tale is a link with an address of its own, and the arrow keys are for walking. Wins and back issues are saved through `Storage` and not a slot, since a slot that has failed to save stops hearing other tabs.

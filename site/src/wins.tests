@@ -1,7 +1,7 @@
 // A win is saved, or the player is told that it wasn't.
 import json
 import random
-import test_tabs { BrowserTab, css, open_tab }
+import test_tabs { BrowserTab, css, open_tab, wait }
 import ./game { steer }
 import ./progress { has_tick }
 import ./sound { FakeSpeaker }
@@ -52,6 +52,18 @@ test "a second win that can't be saved gets its tick, and a warning of its own" 
   (one, _) = after_failed_save()
   win(one, 1)
   expect ticks(one) == "1 3" and take_warning(one)
+}
+
+test "one warning stays up, until it's dismissed or the wins are saved" {
+  tab = open_fresh()
+  tab.set_storage_full(true)
+  for tale in [3, 1] { win(tab, tale) }
+  wait(1m)
+  expect tab.count(css(".toast", showing: "Your win couldn't be saved on this device.")) == 1
+  tab.set_storage_full(false)
+  win(tab, 4)
+  wait(1s)
+  expect tab.count(css(".toast")) == 0
 }
 
 const dare_words = "six-frogs-carried-three-mayors-by-the-pond"
