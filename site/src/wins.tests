@@ -1,7 +1,7 @@
 // A win is saved, or the player is told that it wasn't.
 import json
 import random
-import test_tabs { BrowserTab, css, open_tab, wait }
+import test_tabs { BrowserTab, css, open_blank_tab, open_tab, wait }
 import ./game { steer }
 import ./progress { has_tick }
 import ./sound { FakeSpeaker }
@@ -146,4 +146,19 @@ test "clearing the site's data clears the ticks that were saved" {
   expect ticks(tab) == ""
   win(tab, 2)
   expect ticks(open_fresh()) == "2"
+}
+
+fn open_with_saved(text: Str) -> BrowserTab {
+  tab = open_blank_tab()
+  tab.store(:local, "progress", text)
+  tab.visit("/?village=tale-5")
+  tab
+}
+
+test "a damaged entry among the saved wins is dropped alone, with no notice" {
+  tab = open_with_saved(`{"won":["tale-1",5,"tale-2"]}`)
+  expect ticks(tab) == "1 2"
+  win(tab, 4)
+  expect tab.count(css(".toast, [role=alert], .unsaved")) == 0
+  expect ticks(open_fresh()) == "1 2 4"
 }
