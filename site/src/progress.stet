@@ -98,6 +98,6 @@ action save() {
   }
 }
 
-fn read_saved() -> Progress? {
-  json.try_decode<Progress>(try Storage.get(:local, storage_key)) else Progress {}
-}
+fn read_saved() -> Progress? { readable_wins(try Storage.get(:local, storage_key)) }
+
+fn readable_wins(text: Str) -> Progress { json.try_decode<Progress>(text) else Progress {} }

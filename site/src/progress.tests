@@ -21,6 +21,27 @@ test "wins that an earlier visit saved still count, and aren't saved twice" {
   expect tab.stored(:local, "progress") == `{"won":["tale-1","daily-2027-01-08","tale-3"]}`
 }
 
+// Values that JSON allows, but that a strict reader of the whole save might refuse.
+pub fn awkward_values() -> List<Text> {
+  [`{"row":0,"row":1}`, "1e999", "9".repeat(30), `["\ud800"]`, "[".repeat(500) + "]".repeat(500)]
+}
+
+test "whatever else is in the saved list, just its names are read as wins" (
+  entries: List<json.Sample>,
+  at: u8,
+) {
+  var written = entries.map(entry => entry.tree().json())
+  awkward = awkward_values()
+  written.insert(Int(at) % (written.size + 1), awkward[Int(at) % awkward.size])
+  names = entries.filter_map(entry => if entry is :text(name) { Text(name) } else { none })
+  expect readable_wins("\{\"won\":[{written.join(",")}]}").won == names
+}
+
+test "wins that can't be read as a list at all count as none" {
+  text = each("", "nonsense", "null", `["tale-1"]`, `{"won":"tale-1"}`, `{"won":["tale-1","ta`)
+  expect readable_wins(text).won.is_empty()
+}
+
 // Whether the title shows a tick, which a screen reader has to agree with.
 pub fn has_tick(tab: BrowserTab) -> Bool {
   is_drawn = tab.count(css(".board > h2.won")) == 1
