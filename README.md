@@ -67,6 +67,7 @@ The tests of taps, hints and prompts try every line that can be drawn in eight s
 - **A winning line that's put back is a win,** but plays no fanfare, and its comic doesn't open by itself.
 - **A village has a tick beside its title just when this browser has won it,** whatever its line is now. The Daily button has one just when the village for the player's own date has been won, and loses it within a minute of midnight.
 - **A win is saved, or the page says that it wasn't,** in a village or a dare. No other tab or earlier failure loses it. One that couldn't be saved keeps its tick while its tab is open, and is saved with that tab's next win, if there's room by then.
+- **A damaged entry among the saved wins is dropped alone,** with no notice. A save that can't be read as a list at all counts as empty.
 - **A story is filed as a back issue whenever the line on the map ends at the Gazette,** scoop or misprint, even if the line was saved or redone. A drag that only brushes the Gazette files nothing.
 - **Each story is filed once, in the order first found, and no play loses it.** It keeps the player's route with the fewest lanes, and on a tie the earlier one. Reading back issues changes no line, Redo or hint.
 - **Every back issue and every dared headline is what a legal route through that village prints,** whatever was saved or put in the link. A damaged issue is dropped, and the sound ones stay.

@@ -100,4 +100,12 @@ action save() {
 
 fn read_saved() -> Progress? { readable_wins(try Storage.get(:local, storage_key)) }
 
-fn readable_wins(text: Str) -> Progress { json.try_decode<Progress>(text) else Progress {} }
+data DamagedProgress is Json { won: List<json.RawJson> }
+
+fn readable_wins(text: Str) -> Progress {
+  if json.try_decode<Progress>(text) is some(whole) { return whole }
+
+  // Each entry is read by itself, so that damage to one spares the rest.
+  damaged = json.try_decode<DamagedProgress>(text) else return Progress {}
+  Progress { won: damaged.won.filter_map(entry => json.try_decode<Text>(entry.text())) }
+}
