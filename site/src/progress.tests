@@ -196,6 +196,40 @@ test "a saved line can be rubbed out and redone, even if its Redo is missing or 
   expect line(tab) == two_lanes
 }
 
+test "a saved line is kept up to its first unreadable corner, and no further" {
+  tab = open_blank_tab()
+  damaged = `[{"column":0,"row":0},{"column":0,"row":1},{"column":0},{"column":0,"row":2}]`
+  tab.store(:local, "route-tale-3", damaged)
+  tab.visit("/?village=tale-3")
+  expect corners_on_line(tab) == ["the well", "corner A2"] and tab.is_disabled("Redo")
+}
+
+test "a saved Redo is kept up to its first unreadable corner" with Speaker = FakeSpeaker {} {
+  tab = open_blank_tab()
+  damaged = `[{"column":0,"row":0},{"column":0,"row":1},{"column":0,"row":2},{"column":1}]`
+  tab.store(:local, "route-tale-3", saved_text([(0, 0), (0, 1)]))
+  tab.store(:local, "drawn-tale-3", damaged)
+  tab.visit("/?village=tale-3")
+  expect corners_on_line(tab) == ["the well", "corner A2"]
+  tab.click("Redo")
+  expect corners_on_line(tab) == ["the well", "corner A2", "corner A3"]
+}
+
+test "nothing is kept of a saved line or Redo that doesn't start at the well" {
+  tab = open_blank_tab()
+  tab.store(:local, each("route-tale-3", "drawn-tale-3"), saved_text([(2, 2), (0, 1), (0, 2)]))
+  tab.visit("/?village=tale-3")
+  expect corners_on_line(tab) == ["the well"] and tab.is_disabled("Redo")
+}
+
+// They're in the map's order, row by row.
+fn corners_on_line(tab: BrowserTab) -> List<Text> {
+  village = tales.all[2].puzzle().village()
+  village.spots()
+    .map(spot => spot_name(village, spot))
+    .filter(name => tab.attribute(name, "aria-pressed") == "true")
+}
+
 test "two tabs in one village each have their own Redo, and the later move's is kept"
     with Speaker = FakeSpeaker {} {
   (one, other) = (open_tab("/"), open_tab("/"))
