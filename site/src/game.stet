@@ -22,7 +22,7 @@ import ./search { Hint }
 import ./sound
 import ./story { Story }
 import ./tools { Tools }
-import ./trail { Trail }
+import ./trail { Trail, readable_corners }
 import ./village { Spot }
 
 const phone_width = 600
@@ -33,8 +33,8 @@ pub view Game(challenge: Challenge, files: cabinet, children: view()) {
 
   // Each village and each dare has its own slots, so that two tabs can't overwrite each other's.
   // The usual notice of a failed save would cover a phone's map at every step.
-  live saved_line = storage.slot("route-{challenge.id()}", List<Spot>(), shows_notice: false)
-  live saved_drawn = storage.slot("drawn-{challenge.id()}", List<Spot>(), shows_notice: false)
+  live saved_line = storage.slot("route-{challenge.id()}", List<Spot>(), from_text: readable_corners, shows_notice: false)
+  live saved_drawn = storage.slot("drawn-{challenge.id()}", List<Spot>(), from_text: readable_corners, shows_notice: false)
   var trail = Trail(@puzzle.village(), @saved_line.value, @saved_drawn.value)
 
   // The line was put back, by Redo or from an earlier visit.

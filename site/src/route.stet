@@ -116,10 +116,19 @@ pub fn Route.turn(self, spot: Spot) -> Int? {
   1 + @spots[..at].count(earlier => @village.doorsteps.has(earlier))
 }
 
+// What's kept is the longest legal start of what was saved, or the bare well if it has none.
+pub spec fn is_legal_part(village: Village, saved: [Spot], kept: [Spot]) -> Bool {
+  if saved.first() != village.well { return kept == [village.well] }
+  is_start_of(kept, saved)
+    and is_legal(village, kept)
+    and every size in kept.size + 1..=saved.size { not is_legal(village, saved[..size]) }
+}
+
 // Walks a line that was saved, as far as it's legal in this village.
 pub fn retrace(village: Village, saved: [Spot]) -> Route {
   claim identical(result.village, village)
   claim if is_legal(village, saved) { result.spots == saved }
+  claim is_legal_part(village, saved, result.spots)
 
   var route = Route(village)
   for i in 1..saved.size {

@@ -1,5 +1,6 @@
 // The line on the map, together with the line that Redo would put back.
-import ./route { Route, is_legal, is_start_of, retrace }
+import json
+import ./route { Route, is_legal, is_legal_part, is_start_of, retrace }
 import ./village { Spot, Village }
 
 // `last_drawn` is the line as it stood just after the player last drew a lane.
@@ -15,6 +16,14 @@ pub fn Trail.new(village: Village, line: [Spot], drawn: [Spot]) -> Trail {
   }
 
   claim if drawn.is_empty() { result.last_drawn.spots == result.route.spots }
+
+  // Each is kept as far as it's legal, and Redo is dropped just if it doesn't go on from the line.
+  claim is_legal_part(village, line, result.route.spots)
+  claim any kept: List<Spot> {
+    is_legal_part(village, drawn, kept)
+      and result.last_drawn.spots
+        == (if is_start_of(result.route.spots, kept) { kept } else { result.route.spots })
+  }
 
   (route, whole) = (retrace(village, line), retrace(village, drawn))
   Trail { route, last_drawn: if whole.spots.starts_with(route.spots) { whole } else { route } }
@@ -50,3 +59,5 @@ pub fn Trail.redo(edit self) {
 
   @route = @last_drawn
 }
+
+pub fn readable_corners(text: Str) -> List<Spot>? { json.try_decode<List<Spot>>(text) }
