@@ -45,8 +45,8 @@ These are proved as well, except where they say otherwise:
 - **A hint** leads on to a winning route, and only a player who has won gets none. It stays good while the player goes back to where it starts. It's only tested that the search always finds one, says "This line can't win" only when that's so, keeps all of the line that it can, and heads for the nearest win.
 - **A headline has a red word** just when it says something that the rumor doesn't. Which words are red is only tested.
 - **The prompt under the map** announces a scoop just when the player has won. It sends them on to the Gazette only if they have the headline and can still win. When each of the other prompts is chosen is only tested.
-- **A saved line** is put back in full if it's legal, and never gives an illegal route.
-- **Redo** gives the line as it was last drawn. Whatever was saved, that's a legal line through the same village, and begins with the line on the map. Rubbing out doesn't change it, and drawing a lane or redoing leaves nothing to redo. An undamaged save of it is put back in full. That Redo clears a hint or a complaint, and plays no fanfare, is only tested.
+- **A saved line** is put back just as far as it's legal, so in full if all of it is, and never gives an illegal route. That its text is read up to the first unreadable corner is only tested.
+- **Redo** gives the line as it was last drawn. Whatever was saved, that's a legal line through the same village, and begins with the line on the map. Rubbing out doesn't change it, and drawing a lane or redoing leaves nothing to redo. A save of it is put back just as far as it's legal, if that much begins with the line on the map. That Redo clears a hint or a complaint, and plays no fanfare, is only tested.
 - **Adding a win to the list** marks that village or dare as won, and loses no earlier win. A village's win marks nothing else, and a dare's marks no village. It's only tested that two dares never share a tick, that every win is added and nothing else is, and which date is today.
 - **Every back issue** is what a legal route through its village prints, whatever was saved, and no story is filed twice. A new story is filed at the end, and no other is lost or moved. An issue's route is replaced just when one with fewer lanes prints the same story. Of the saved routes that can be read, all the legal, finished ones have their stories filed, and no others do. When a line is filed, and how many stories there are to find, are only tested.
 - **A dare** has its village's own map and fact. Its headline is the one that its link names, can be printed by a legal route there, and isn't the dull fact. Every story but the dull fact gets a link. That this link opens a dare for that very story, and that different stories have different links, is only tested.
@@ -67,7 +67,8 @@ The tests of taps, hints and prompts try every line that can be drawn in eight s
 - **A winning line that's put back is a win,** but plays no fanfare, and its comic doesn't open by itself.
 - **A village has a tick beside its title just when this browser has won it,** whatever its line is now. The Daily button has one just when the village for the player's own date has been won, and loses it within a minute of midnight.
 - **A win is saved, or the page says that it wasn't,** in a village or a dare. No other tab or earlier failure loses it. One that couldn't be saved keeps its tick while its tab is open, and is saved with that tab's next win, if there's room by then.
-- **A damaged entry among the saved wins is dropped alone,** with no notice. A save that can't be read as a list at all counts as empty.
+- **A damaged entry among the saved wins is dropped alone,** with no notice.
+- **A damaged line, or a damaged Redo, is kept up to the corner before the first that's unreadable or illegal,** and no further. A save that can't be read as a list at all counts as empty, for lines and for wins.
 - **A story is filed as a back issue whenever the line on the map ends at the Gazette,** scoop or misprint, even if the line was saved or redone. A drag that only brushes the Gazette files nothing.
 - **Each story is filed once, in the order first found, and no play loses it.** It keeps the player's route with the fewest lanes, and on a tie the earlier one. Reading back issues changes no line, Redo or hint.
 - **Every back issue and every dared headline is what a legal route through that village prints,** whatever was saved or put in the link. A damaged issue is dropped, and the sound ones stay.
@@ -86,7 +87,7 @@ The tests of taps, hints and prompts try every line that can be drawn in eight s
 - The wrong story still gets its comic, stamped as a misprint, and you can back up from there.
 - If the strip gets shorter on a scrolled page, blank paper is left below it, until the player scrolls back and moves again.
 - A village keeps one line. If it's open in two tabs, each has its own line and its own Redo, and those of the later move are kept.
-- A saved line that has nothing to redo saved with it counts as just drawn. A damaged one is kept as far as it's legal, and so is a damaged Redo.
+- A saved line that has nothing to redo saved with it counts as just drawn.
 - Random passes over the villages where the order doesn't matter, but their links still open them, with their lines, ticks and back issues. So an old or hand-typed link makes no promise about order, and nor does a dare.
 - A link that dares the village's own headline is just that village's puzzle, with no notice. A dare whose village is missing or garbled isn't played in another.
 - While a dare is open, no tale is marked as the current one, and its number leads to the tale's own puzzle.

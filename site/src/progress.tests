@@ -8,6 +8,7 @@ import ./sound { FakeSpeaker }
 import ./speaker { Speaker }
 import ./tales
 import ./tools { line }
+import ./trail { awkward_values }
 
 with test_tabs
 
@@ -19,11 +20,6 @@ test "wins that an earlier visit saved still count, and aren't saved twice" {
   steer(tab, tales.all[0].directions)
   expect tab.texts(css(".journey .stamp")) == ["Scoop!"]
   expect tab.stored(:local, "progress") == `{"won":["tale-1","daily-2027-01-08","tale-3"]}`
-}
-
-// Values that JSON allows, but that a strict reader of the whole save might refuse.
-pub fn awkward_values() -> List<Text> {
-  [`{"row":0,"row":1}`, "1e999", "9".repeat(30), `["\ud800"]`, "[".repeat(500) + "]".repeat(500)]
 }
 
 test "whatever else is in the saved list, just its names are read as wins" (

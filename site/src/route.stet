@@ -131,9 +131,10 @@ pub fn retrace(village: Village, saved: [Spot]) -> Route {
   claim is_legal_part(village, saved, result.spots)
 
   var route = Route(village)
+  if saved.first() != village.well { return route }
   for i in 1..saved.size {
-    // A legal line has been followed exactly so far.
-    invariant if is_legal(village, saved) { route.spots == saved[..i] }
+    // The line has been followed exactly so far.
+    invariant route.spots == saved[..i]
 
     // A damaged spot may be too far off to measure, so it's only compared.
     if not route.open_steps().has(saved[i]) { break }

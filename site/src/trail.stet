@@ -60,4 +60,12 @@ pub fn Trail.redo(edit self) {
   @route = @last_drawn
 }
 
-pub fn readable_corners(text: Str) -> List<Spot>? { json.try_decode<List<Spot>>(text) }
+// Reads a saved line up to its first unreadable corner. It's none if it isn't a list at all.
+pub fn readable_corners(text: Str) -> List<Spot>? {
+  var corners = List<Spot>()
+  for entry in try json.try_decode<List<json.RawJson>>(text) {
+    corners.push(json.try_decode<Spot>(entry.text()) else break)
+  }
+
+  corners
+}

@@ -1,5 +1,4 @@
 import ./model { every_line, goes_on_from }
-import ./progress { awkward_values }
 import ./route { from_directions }
 import ./tales
 
@@ -41,6 +40,11 @@ test "a damaged save is redone only as a legal line that goes on from the map's"
   trail.redo()
   expect goes_on_from(trail.route.spots, before)
   expect every_line(first_village).has(trail.route.spots)
+}
+
+// Values that JSON allows, but that a strict reader of the whole save might refuse.
+pub fn awkward_values() -> List<Text> {
+  [`{"row":0,"row":1}`, "1e999", "9".repeat(30), `["\ud800"]`, "[".repeat(500) + "]".repeat(500)]
 }
 
 test "a saved list is read up to its first entry that isn't a corner, and no further" (
