@@ -11,8 +11,10 @@
 }
 
 /* This stands unseen where the window was at the last move, so the page always reaches that far. */
-@media screen {
-  .prop { position: absolute; width: 1px; height: 100dvh; visibility: hidden; }
+.prop { position: absolute; width: 1px; height: 100dvh; visibility: hidden; }
+
+@media print {
+  .prop { display: none; }
 }
 
 h2 {
