@@ -33,8 +33,20 @@ pub view Game(challenge: Challenge, files: cabinet, children: view()) {
 
   // Each village and each dare has its own slots, so that two tabs can't overwrite each other's.
   // The usual notice of a failed save would cover a phone's map at every step.
-  live saved_line = storage.slot("route-{challenge.id()}", List<Spot>(), from_text: readable_corners, shows_notice: false)
-  live saved_drawn = storage.slot("drawn-{challenge.id()}", List<Spot>(), from_text: readable_corners, shows_notice: false)
+  live saved_line = storage.slot(
+    "route-{challenge.id()}",
+    List<Spot>(),
+    from_text: readable_corners,
+    shows_notice: false,
+  )
+
+  live saved_drawn = storage.slot(
+    "drawn-{challenge.id()}",
+    List<Spot>(),
+    from_text: readable_corners,
+    shows_notice: false,
+  )
+
   var trail = Trail(@puzzle.village(), @saved_line.value, @saved_drawn.value)
 
   // The line was put back, by Redo or from an earlier visit.
@@ -46,10 +58,10 @@ pub view Game(challenge: Challenge, files: cabinet, children: view()) {
   var drag: Drag? = none
   var shows_finale = false
   var shows_issues = false
+  var listener = shortcuts.Listener()
 
   // How far down the page was scrolled when the line last changed.
   var scrolled = 0.0
-  var listener = shortcuts.Listener()
 
   live route = @trail.route
   live chart = Chart(@puzzle.village(), viewport.width <= phone_width)

@@ -43,7 +43,8 @@ fn Progress.lacking_in(self, other: Progress) -> Progress {
   Progress { won: @won.filter(id => not listed.has(id)) }
 }
 
-// This isn't a slot, since one that has failed to save stops taking in other tabs' wins.
+// This isn't a slot, since one that has failed to save stops taking in other tabs' wins. Players'
+// wins are under this name, and the compiler won't notice if it changes.
 const storage_key = "progress"
 live _other_tabs = storage.watch(storage_key, on.outside_change: hear_other_tab())
 
