@@ -24,9 +24,9 @@ It's written in Stet, in HTML and SVG. Stet's pages are experimental, and this o
 
 The proofs are about the rules, and not about the page that uses them. So for everything below, these are only tested:
 
-- **What's shown:** the wording, the drawn lanes, line, houses, numbers and ticks, the pictures' contents, printing, the fit on a phone and where the cards' commas fall.
+- **What's shown:** the wording, the drawn lanes, line, houses, numbers and ticks, the pictures' contents, printing, the fit on a phone, where the cards' commas fall, and that the map and its buttons keep still. That the scroll bar doesn't move them was only tried by hand.
 - **The controls:** that each button, key, gesture and address hands the right values to the right rule.
-- **Saving:** that lines, Redo, wins and back issues are saved, read back for the right village or dare, and shared between tabs.
+- **Saving:** that lines, Redo, wins and back issues are saved, read back for the right village or dare, and shared between tabs, that damaged text loses no more than it has to, and that the page says when a win can't be saved.
 
 Nor do the proofs rule out a panic. Indexes and overflow are checked at run time wherever they aren't proved. The art was only looked at, and the sound hasn't been listened to.
 
@@ -45,14 +45,14 @@ These are proved as well, except where they say otherwise:
 - **A hint** leads on to a winning route, and only a player who has won gets none. It stays good while the player goes back to where it starts. It's only tested that the search always finds one, says "This line can't win" only when that's so, keeps all of the line that it can, and heads for the nearest win.
 - **A headline has a red word** just when it says something that the rumor doesn't. Which words are red is only tested.
 - **The prompt under the map** announces a scoop just when the player has won. It sends them on to the Gazette only if they have the headline and can still win. When each of the other prompts is chosen is only tested.
-- **A saved line** is put back just as far as it's legal, so in full if all of it is, and never gives an illegal route. That its text is read up to the first unreadable corner is only tested.
+- **A saved line** is put back just as far as it's legal, so in full if all of it is, and never gives an illegal route. Finding its first unreadable corner is only tested.
 - **Redo** gives the line as it was last drawn. Whatever was saved, that's a legal line through the same village, and begins with the line on the map. Rubbing out doesn't change it, and drawing a lane or redoing leaves nothing to redo. A save of it is put back just as far as it's legal, if that much begins with the line on the map. That Redo clears a hint or a complaint, and plays no fanfare, is only tested.
-- **Adding a win to the list** marks that village or dare as won, and loses no earlier win. A village's win marks nothing else, and a dare's marks no village. It's only tested that two dares never share a tick, that every win is added and nothing else is, and which date is today.
+- **Adding a win to the list** marks that village or dare as won, and loses no earlier win. A village's win marks nothing else, and a dare's marks no village. Joining two lists of wins loses none, and makes none up. It's only tested that two dares never share a tick, that every win is added and nothing else is, and which date is today.
 - **Every back issue** is what a legal route through its village prints, whatever was saved, and no story is filed twice. A new story is filed at the end, and no other is lost or moved. An issue's route is replaced just when one with fewer lanes prints the same story. Of the saved routes that can be read, all the legal, finished ones have their stories filed, and no others do. When a line is filed, and how many stories there are to find, are only tested.
 - **A dare** has its village's own map and fact. Its headline is the one that its link names, can be printed by a legal route there, and isn't the dull fact. Every story but the dull fact gets a link. That this link opens a dare for that very story, and that different stories have different links, is only tested.
 - **No note is played** unless the browser has just been asked, and allows sound. That proof rests on Stet's experimental model of a page, and the asking itself was only tried by hand. That the Sound button silences the game is only tested.
 
-The tests of taps, hints and prompts try every line that can be drawn in eight small villages, against a plain model. Redo is tried in the page on generated moves, reloads and changes of village.
+The tests of taps, hints and prompts try every line that can be drawn in eight small villages, against a plain model. Redo is tried in the page on generated moves, reloads and changes of village. Wins are tried in two tabs against a plain model, as the storage fills and empties. The map and its buttons are measured at each key of a game that wins, backs up, redoes and misprints, in nine windows and at random scroll positions.
 
 ## What the owner has decided
 
@@ -76,6 +76,8 @@ The tests of taps, hints and prompts try every line that can be drawn in eight s
 - **A dare's link depends only on the village and the story, and keeps giving the same dare.** The village's own headline has the village's own link. The dull fact is counted and filed, but can't be a dare.
 - **Each dare has its own line, Redo and tick,** and changes none of the village's. A village and its dares share their back issues, but a story on file wins nothing.
 - A dare that's unreadable, is the dull fact or can't be printed there opens the village's own puzzle, with a notice.
+- Old links to random villages make no promise about order, and Random needs no limit on its draws.
+- The letter keys go by the letter that's typed, and the buttons serve on a keyboard that lacks it.
 - /index.html gives the same game as /, and honors `?village=`.
 - Touching your own line counts as crossing it.
 - A house that no finished route can pass is a fair decoy. `village-33` has one, as do about 3% of villages and 1% of towns. They can all be won.
@@ -88,16 +90,17 @@ The tests of taps, hints and prompts try every line that can be drawn in eight s
 - If the strip gets shorter on a scrolled page, blank paper is left below it, until the player scrolls back and moves again.
 - A village keeps one line. If it's open in two tabs, each has its own line and its own Redo, and those of the later move are kept.
 - A saved line that has nothing to redo saved with it counts as just drawn.
-- Random passes over the villages where the order doesn't matter, but their links still open them, with their lines, ticks and back issues. So an old or hand-typed link makes no promise about order, and nor does a dare.
+- Random passes over the villages where the order doesn't matter, but their links still open them, with their lines, ticks and back issues. So a hand-typed link makes no promise about order either, and nor does a dare.
 - A link that dares the village's own headline is just that village's puzzle, with no notice. A dare whose village is missing or garbled isn't played in another.
 - While a dare is open, no tale is marked as the current one, and its number leads to the tale's own puzzle.
 - Escape in a back issue's comic goes back to the list. A winning comic waits until the back issues are closed.
+- A line or a list of wins whose text isn't JSON, such as one that's cut short, can't be read as a list at all.
 - The warning that a win couldn't be saved stays until it's dismissed, or that tab saves its wins. Clearing the site's data clears the saved ticks, even in an open tab.
 - Back issues that can't be saved pass between a village and its dares, and are saved with the next finished line if there's room by then. The page says when they can't be.
 
 ## The code
 
-It's all in site/src, with each file's tests and styles beside it. model.tests has the plain model, and dares.tests plays dares in the page. A proof that took a long search is saved in proofs/, at the top.
+It's all in site/src, with each file's tests and styles beside it. model.tests has the plain model. In the page, dares.tests plays dares, wins.tests saves wins, and stillness.tests measures what has to keep still. A proof that took a long search is saved in proofs/, at the top.
 
 | | |
 |-|-|
