@@ -25,7 +25,7 @@ It's written in Stet, in HTML and SVG. Stet's pages are experimental, and this o
 The proofs are about the rules, and not about the page that uses them. So for everything below, these are only tested:
 
 - **What's shown:** the wording, the drawn lanes, line, houses, numbers and ticks, the pictures' contents, printing, the fit on a phone, where the cards' commas fall, and that the map and its buttons keep still. That the scroll bar doesn't move them was only tried by hand.
-- **The controls:** that each button, key, gesture and address hands the right values to the right rule.
+- **The controls:** that each button, key, gesture and address hands the right values to the right rule. The notice in a browser that refuses to copy a dare was only tried by hand.
 - **Saving:** that lines, Redo, wins and back issues are saved, read back for the right village or dare, and shared between tabs, that damaged text loses no more than it has to, and that the page says when a win can't be saved.
 
 Nor do the proofs rule out a panic. Indexes and overflow are checked at run time wherever they aren't proved. The art was only looked at, and the sound hasn't been listened to.

@@ -152,6 +152,15 @@ test "the dull fact is filed, and can be printed but not dared" {
   expect tab.texts(css(".finale footer > *")) == ["Back to the list", "Print"]
 }
 
+test "the comic of a route that passes nobody says that every word is true" {
+  tab = open_tab("/?village=hamlet-3")
+  tab.resize(1400, 900)
+  steer(tab, "eeen")
+  read_issue(tab, 1)
+  expect tab.texts(css(".finale header p"))
+    == ["The hamlet of Upper Earshot. It passed nobody's door, so every word is true."]
+}
+
 test "only the back issue's comic is printed" {
   tab = open_tab("/")
   play(tab, ["seeen", "eee"])

@@ -94,6 +94,16 @@ test "in a dare, the village's own headline is a misprint, and wins nothing by b
   expect wanted(tab) == six_frogs and line(tab) == drawn and tab.count(css("dialog")) == 0
 }
 
+test "a link that dares the village's own headline is just that village's puzzle" {
+  tab = open_tab("/?village=tale-3&dare=eight-frogs-carried-two-mayors-by-the-pond")
+  tab.resize(1400, 900)
+  expect title(tab) == "No. 3: The Second Post" and tab.texts(css("nav [aria-current]")) == ["3"]
+  expect tab.count(css(".toast, [role=alert], .unsaved")) == 0
+  steer(tab, "sseenwneess")
+  wait(1s)
+  expect has_tick(tab) and tab.texts(css("nav .won")) == ["3"] and tab.is_visible("Next tale")
+}
+
 test "a village and each of its dares keep their own line, Redo and tick" {
   set_time_limit(120s)
   other_link = "/?village=tale-3&dare=two-mayors-carried-six-frogs-by-the-pond"

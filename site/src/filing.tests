@@ -1,6 +1,7 @@
 import test_tabs { css, open_blank_tab, open_tab }
 import ./back_issues { listed, play, tally }
 import ./game { steer }
+import ./progress { corner_count, has_tick }
 import ./route { from_directions }
 import ./sound { FakeSpeaker }
 import ./speaker { Speaker }
@@ -87,6 +88,29 @@ test "a browser that can't save still collects, and saves them all once it can" 
   tab.reload()
   expected: List<Text> = if has_other_tab { [geese, hares, vicars] } else { [geese, hares] }
   expect listed(tab) == expected
+}
+
+test "clearing the site's data takes an open tab's tick at once, but its back issues on a reload" {
+  tab = open_tab("/?village=tale-1")
+  tab.resize(1400, 900)
+  play(tab, ["nessene"])
+  expect has_tick(tab) and tally(tab) == "1 of 7" and tab.is_enabled("Redo")
+  for key in tab.stored_keys(:local) { tab.store(:local, key, none) }
+  expect not has_tick(tab) and tally(tab) == "1 of 7"
+  tab.reload()
+  expect tally(tab) == "0 of 7" and tab.is_disabled("Redo")
+}
+
+test "of three saves that are cut short, only the back issues keep anything" {
+  whole = `[{"column":0,"row":1},{"column":1,"row":1},{"column":2,"row":1},{"column":3,"row":1}]`
+  tab = open_blank_tab()
+  tab.resize(1400, 900)
+  tab.store(:local, "issues-tale-1", "[{whole},[\{\"col")
+  tab.store(:local, "route-tale-1", whole[..whole.size - 1])
+  tab.store(:local, "progress", `{"won":["tale-1","ta`)
+  tab.visit("/?village=tale-1")
+  expect tally(tab) == "1 of 7" and corner_count(tab) == 1 and not has_tick(tab)
+  expect tab.count(css(".toast, [role=alert], .unsaved")) == 0
 }
 
 test "whichever byte of a save is damaged, the routes that it's not in are still read" {

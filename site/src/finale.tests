@@ -1,7 +1,8 @@
-import test_tabs { BrowserTab, css, open_tab, wait }
+import test_tabs { BrowserTab, css, open_blank_tab, open_tab, wait }
 import ./app { prompt, walk }
+import ./game { steer }
 import ./generator { Scale }
-import ./masthead { expect_random_village }
+import ./masthead { expect_random_village, title }
 import ./prompts { spot_name }
 import ./sound { FakeSpeaker, tune_lengths }
 import ./speaker { Speaker }
@@ -29,6 +30,23 @@ test "a win shows the comic of the player's own route, and leads on to the next 
   expect tab.count(css("dialog")) == 0
   expect app.rumor(tab) == "Six hogs watched one farmer behind the barn"
   expect tab.texts(css("nav .won")) == ["1"]
+}
+
+test "“Next tale” goes by number, even to a won tale, and after the last to the first that's unwon"
+    with Speaker = FakeSpeaker {} {
+  tab = open_blank_tab()
+  tab.resize(1400, 900)
+  tab.store(:local, "progress", `{"won":["tale-2","tale-4"]}`)
+  tab.visit("/")
+  steer(tab, "nessene")
+  wait(1s)
+  tab.click("Next tale")
+  expect title(tab) == "No. 2: Don't Tell the Widow"
+  tab.click("No. 10: Hold the Front Page")
+  steer(tab, "nneeesswnwsseeen")
+  wait(1s)
+  tab.click("Next tale")
+  expect title(tab) == "No. 3: The Second Post"
 }
 
 test "the comic stays closed until it's asked for again" {

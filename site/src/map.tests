@@ -77,6 +77,27 @@ test "a drag that's let go outside the map is over" {
   expect drawn(tab) == "A2 A1" and tab.count(css(".leash")) == 0
 }
 
+test "the right mouse button draws nothing" {
+  tab = open_tab("/")
+  tab.resize(1400, 900)
+  tab.right_click("the Baker")
+  expect drawn(tab) == "A2"
+}
+
+test "a drag is over when the window loses the focus, though the button is still down" {
+  tab = open_tab("/")
+  tab.resize(1400, 900)
+  move_to(tab, [(0, 1)])
+  tab.pointer_down()
+  move_to(tab, [(0, 0)])
+
+  // Hiding its tab is how a test takes the focus from the window.
+  tab.hide()
+  tab.show()
+  move_to(tab, [(1, 0)])
+  expect drawn(tab) == "A2 A1"
+}
+
 test "a finger draws, and a second finger is ignored" {
   tab = open_tab("/")
   (well, corner) = (on_screen(tab, 0, 1), on_screen(tab, 1, 1))

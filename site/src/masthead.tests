@@ -23,6 +23,15 @@ test "a win is ticked off, and the next visit opens at the next tale" {
   expect tab.texts(css("nav .won")) == ["1"] and title(tab) == "No. 2: Don't Tell the Widow"
 }
 
+test "with all ten tales won, the page opens at the first" {
+  ids = List.filled_by(10, i => "\"tale-{i + 1}\"")
+  tab = open_blank_tab()
+  tab.resize(1400, 900)
+  tab.store(:local, "progress", "\{\"won\":[{ids.join(",")}]}")
+  tab.visit("/")
+  expect tab.count(css("nav .won")) == 10 and title(tab) == "No. 1: Pass It On"
+}
+
 test "a half-drawn route waits in its own village, and doesn't follow the player to another" {
   tab = open_tab("/")
   walk(tab, ["the Baker", "No. 4: Rhyme and Reason"])

@@ -95,6 +95,29 @@ test "on a scrolled page, five clicks on Undo rub out five lanes" {
   expect lane_count(tab) == 16
 }
 
+// This includes any blank paper, which no element's box does. It leaves the page at its bottom.
+fn page_height(tab: BrowserTab, window_height: F64) -> F64 {
+  scroll_to_bottom(tab)
+  window_height - tab.bounding_box(css("html")).y
+}
+
+fn scroll_to_top(tab: BrowserTab) { scroll_down(tab, -10_000.0) }
+
+test "a scrolled page stays as tall when the strip shrinks, until a move is made further up" {
+  set_time_limit(120s)
+  tab = open_window("/?village=tale-7", 1400, 900)
+  first_height = page_height(tab, 900.0)
+  scroll_to_top(tab)
+  steer(tab, "eeeenwwnwwneeese")
+  full_height = page_height(tab, 900.0)
+  expect full_height > first_height
+  tab.press("r")
+  expect lane_count(tab) == 0 and page_height(tab, 900.0) == full_height
+  scroll_to_top(tab)
+  for key in ["right", "backspace"] { tab.press(key) }
+  expect page_height(tab, 900.0) == first_height
+}
+
 test "after a win, four clicks on Undo rub out four lanes" {
   set_time_limit(120s)
   (width, height) = each((1400, 900), (1366, 768), (820, 1100))
