@@ -1,14 +1,7 @@
 import test_tabs { BrowserTab, css, open_tab }
+import ./helpers { prompt, rumor, walk }
 
 with test_tabs
-
-pub fn walk(tab: BrowserTab, stops: [Str]) {
-  for stop in stops { tab.click(stop) }
-}
-
-pub fn rumor(tab: BrowserTab) -> Text { tab.texts(css(".latest .speech")).join("|") }
-
-pub fn prompt(tab: BrowserTab) -> Text { tab.texts(css(".prompt")).join("|") }
 
 test "the sentence changes at each doorstep, and changes back when the line is cut" {
   tab = open_tab("/")

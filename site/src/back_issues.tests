@@ -1,52 +1,14 @@
-import json
 import test_tabs { BrowserTab, css, open_blank_tab, open_tab, wait }
-import ./app { prompt }
-import ./game { steer }
-import ./model { every_story }
-import ./sound { FakeSpeaker }
+import ./helpers {
+  FakeSpeaker, front_page, last_tale_stories, line, listed, open_last_tale, open_list, play, prompt,
+  read_issue, steer, tally,
+}
 import ./speaker { Speaker }
-import ./tales
-import ./tools { line }
 import ./wording { sentence }
 
 with test_tabs, Speaker = FakeSpeaker {}
 
-// What the button counts, as in "2 of 7".
-pub fn tally(tab: BrowserTab) -> Text {
-  label = tab.name_of(css(".tools button", showing: "Back issues"))
-  label.strip_prefix("Back issues (")?.strip_suffix(")") else panic("the button has no count")
-}
-
-pub fn open_list(tab: BrowserTab) { tab.press_in("Back issues ({tally(tab)})", "enter") }
-
-// Each front page in the list, as its stamp and then its headline.
-pub fn listed(tab: BrowserTab) -> List<Text> {
-  open_list(tab)
-  stamps = tab.texts(css(".back-issues .stamp"))
-  headlines = tab.texts(css(".back-issues .headline"))
-  tab.click("Close")
-  List.filled_by(headlines.size, i => "{stamps[i]} {headlines[i]}")
-}
-
-// Opens the comic of the front page at this place in the list, counting from 1.
-pub fn read_issue(tab: BrowserTab, number: Int) {
-  open_list(tab)
-  tab.click(front_page(number))
-}
-
-fn front_page(number: Int) -> Text { css(".back-issues li:nth-child({number}) button") }
-
 fn speakers(tab: BrowserTab) -> List<Text> { tab.texts(css(".finale .speaker b")) }
-
-// Draws each route in turn, closes any comic, and starts over.
-pub fn play(tab: BrowserTab, routes: [Str]) {
-  for directions in routes {
-    steer(tab, directions)
-    wait(1s)
-    if tab.count(css("dialog")) > 0 { tab.click("Close") }
-    tab.press("r")
-  }
-}
 
 test "a village has no back issues at first, and gives none away" {
   tab = open_tab("/")
@@ -169,17 +131,6 @@ test "only the back issue's comic is printed" {
   expect tab.bounding_boxes(css(".panel")).size == 2
   expect tab.texts(css(".headline")) == ["One vicar carried two geese at the market"]
   expect tab.texts(css("h1, h2, button")) == ["From the back issues"]
-}
-
-pub const last_tale_stories = every_story(tales.all[9].puzzle())
-
-pub fn open_last_tale(filed: Int) -> BrowserTab {
-  tab = open_blank_tab()
-  var routes = last_tale_stories.values()
-  routes.truncate(filed)
-  tab.store(:local, "issues-tale-10", json.encode(routes))
-  tab.visit("/?village=tale-10")
-  tab
 }
 
 test "the list says that they've all been printed just when they have" {

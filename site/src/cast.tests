@@ -1,9 +1,7 @@
 // A doorstep's stated change is what the page says of it, so every word of that is read back here.
 // Check a new word against habits.stet, which is what the villager is proved to do.
 import test_tabs { BrowserTab, css, open_tab }
-import ./app { rumor }
-import ./game { steer }
-import ./sound { FakeSpeaker }
+import ./helpers { FakeSpeaker, rumor, steer }
 import ./speaker { Speaker }
 import ./story { animals, people }
 import ./tales

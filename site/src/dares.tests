@@ -1,17 +1,13 @@
 // Dares, as they're sent and played in the page.
 import json
 import test_tabs { BrowserTab, css, open_blank_tab, open_tab, role, wait }
-import ./app { prompt, rumor }
-import ./back_issues { listed, play, read_issue, tally }
 import ./edition { Edition, every_tale }
-import ./game { steer }
-import ./masthead { title }
+import ./helpers {
+  FakeSpeaker, has_tick, line, listed, play, prompt, read_issue, rumor, steer, tally, title,
+}
 import ./model { every_story }
-import ./progress { has_tick }
 import ./prompts { spot_name }
-import ./sound { FakeSpeaker }
 import ./speaker { Speaker }
-import ./tools { line }
 
 with test_tabs, Speaker = FakeSpeaker {}
 

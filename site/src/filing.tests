@@ -1,9 +1,6 @@
 import test_tabs { css, open_blank_tab, open_tab }
-import ./back_issues { listed, play, tally }
-import ./game { steer }
-import ./progress { corner_count, has_tick }
+import ./helpers { FakeSpeaker, corner_count, has_tick, listed, play, steer, tally }
 import ./route { from_directions }
-import ./sound { FakeSpeaker }
 import ./speaker { Speaker }
 import ./tales
 

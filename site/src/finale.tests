@@ -1,10 +1,7 @@
 import test_tabs { BrowserTab, css, open_blank_tab, open_tab, wait }
-import ./app { prompt, walk }
-import ./game { steer }
 import ./generator { Scale }
-import ./masthead { expect_random_village, title }
+import ./helpers { FakeSpeaker, expect_random_village, prompt, steer, title, tune_lengths, walk }
 import ./prompts { spot_name }
-import ./sound { FakeSpeaker, tune_lengths }
 import ./speaker { Speaker }
 
 with test_tabs
@@ -28,7 +25,7 @@ test "a win shows the comic of the player's own route, and leads on to the next 
   expect tab.has_text(css("dialog header"), "It took 3 doorsteps")
   tab.click("Next tale")
   expect tab.count(css("dialog")) == 0
-  expect app.rumor(tab) == "Six hogs watched one farmer behind the barn"
+  expect helpers.rumor(tab) == "Six hogs watched one farmer behind the barn"
   expect tab.texts(css("nav .won")) == ["1"]
 }
 

@@ -1,19 +1,8 @@
 import test_tabs { BrowserTab, css, open_tab, wait }
-import ./app { prompt }
+import ./helpers { prompt, steer }
 import ./tales
 
 with test_tabs
-
-table arrow(direction: u8) -> Str {
-  'n'  => "up"
-  'e'  => "right"
-  's'  => "down"
-  else => "left"
-}
-
-pub fn steer(tab: BrowserTab, directions: Str) {
-  for direction in directions.bytes { tab.press(arrow(direction)) }
-}
 
 test "all ten tales can be played through, one after another" {
   set_time_limit(120s)

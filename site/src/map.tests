@@ -1,7 +1,5 @@
 import test_tabs { BrowserTab, css, open_tab, role, wait }
-import ./app { prompt, rumor }
-import ./back_issues { tally }
-import ./sound { FakeSpeaker }
+import ./helpers { FakeSpeaker, Key, prompt, rumor, tally }
 import ./speaker { Speaker }
 
 with test_tabs
@@ -141,7 +139,6 @@ test "a hint is drawn where its words say, and is still there when the player ha
   expect tab.count(css(".hint-lane")) == 0
 }
 
-pub type Key = up | down | left | right | backspace | r
 type Keys = List<Key> where it.size <= 5
 
 fn hinted_lane(tab: BrowserTab) -> Text? {

@@ -1,17 +1,11 @@
 import clock { FakeClock, FakeRandom }
 import test_tabs { BrowserTab, css, open_blank_tab, open_tab, role, wait }
-import ./app { rumor, walk }
 import ./edition { expect_order_matters }
-import ./game { steer }
-import ./progress { has_tick }
+import ./helpers { FakeSpeaker, expect_random_village, has_tick, rumor, steer, title, walk }
 import ./prompts { spot_name }
-import ./sound { FakeSpeaker }
 import ./speaker { Speaker }
-import ./wording { sentence }
 
 with test_tabs
-
-pub fn title(tab: BrowserTab) -> Text { tab.texts(css(".board h2")).join("|") }
 
 test "a win is ticked off, and the next visit opens at the next tale" {
   tab = open_tab("/")
@@ -246,15 +240,6 @@ test "a line doesn't follow Random to another village of the same name"
   expect map_of(tab) == map_of(scout)
   tab.back()
   expect map_of(tab) == first_map
-}
-
-// The tab's address names a village of this size where the order matters, and that's what it shows.
-pub fn expect_random_village(tab: BrowserTab, scale: Scale) {
-  id = tab.address().strip_prefix("/?village=") else panic("the address names no village")
-  edition = Edition.from_id(id) else panic("the link isn't read")
-  expect_order_matters(edition, scale)
-  expect title(tab) == edition.title() and tab.count(css(".cast li")) == scale.houses
-  expect tab.texts(css(".wanted .headline")) == [sentence(edition.puzzle().headline)]
 }
 
 test "thirty times running, Random gives a fresh village where the order matters" {

@@ -1,13 +1,8 @@
 import test_tabs { BrowserTab, css, open_blank_tab, open_tab, wait }
-import ./app { rumor }
-import ./game { steer }
-import ./map { Key }
-import ./masthead { title }
+import ./helpers { FakeSpeaker, Key, corner_count, has_tick, line, rumor, steer, title }
 import ./prompts { spot_name }
-import ./sound { FakeSpeaker }
 import ./speaker { Speaker }
 import ./tales
-import ./tools { line }
 import ./trail { awkward_values }
 
 with test_tabs
@@ -36,13 +31,6 @@ test "whatever else is in the saved list, just its names are read as wins" (
 test "wins that can't be read as a list at all count as none" {
   text = each("", "nonsense", "null", `["tale-1"]`, `{"won":"tale-1"}`, `{"won":["tale-1","ta`)
   expect readable_wins(text).won.is_empty()
-}
-
-// Whether the title shows a tick, which a screen reader has to agree with.
-pub fn has_tick(tab: BrowserTab) -> Bool {
-  is_drawn = tab.count(css(".board > h2.won")) == 1
-  expect tab.name_of(css(".board > h2")) == title(tab) + (if is_drawn { " (won)" } else { "" })
-  is_drawn
 }
 
 test "a title has a tick just when that village's win was saved" {
@@ -255,8 +243,6 @@ test "Redo and the tick work when nothing can be saved" with Speaker = FakeSpeak
 type Step = press(Key) | tap_baker | hint | redo | reload | change_village
 type Steps = List<Step> where it.size <= 12
 data Lines { shown: Text, last_drawn: Text }
-
-pub fn corner_count(tab: BrowserTab) -> Int { tab.count(css(".spot[aria-pressed=true]")) }
 
 test "after any steps, Redo gives the line as it was last drawn in that village" (steps: Steps)
     with Speaker = FakeSpeaker {} {

@@ -1,17 +1,7 @@
 import test_tabs { open_tab }
-import ./game { steer }
-
-pub data FakeSpeaker {}
-
-pub FakeSpeaker is Speaker {
-  fn is_allowed(self) -> Bool { true }
-  fn play(self, _frequencies: [F64], _beat: F64) {}
-}
+import ./helpers { FakeSpeaker, steer, tune_lengths }
 
 with test_tabs, Speaker = FakeSpeaker {}
-
-// A mutter has four notes, and the fanfare has five.
-pub fn tune_lengths() -> List<Int> { Speaker.play.calls.map(call => call.args.frequencies.size) }
 
 test "each doorstep mutters and a win has a fanfare, unless the sound is off" {
   tab = open_tab("/")

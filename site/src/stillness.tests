@@ -1,12 +1,11 @@
 // Nothing that's done to the line moves the map or its buttons from under the pointer.
 import random
 import test_tabs { BoundingBox, BrowserTab, css, open_blank_tab, wait }
-import ./app { prompt, rumor }
-import ./back_issues { last_tale_stories, open_last_tale, tally }
-import ./game { steer }
-import ./progress { corner_count, has_tick }
+import ./helpers {
+  FakeSpeaker, corner_count, has_tick, last_tale_stories, open_last_tale, prompt, rumor, steer,
+  tally,
+}
 import ./prompts { spot_name }
-import ./sound { FakeSpeaker }
 import ./speaker { Speaker }
 import ./tales
 import ./wording { sentence }

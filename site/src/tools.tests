@@ -1,14 +1,8 @@
 import test_tabs { BrowserTab, css, open_tab, wait }
-import ./app { prompt, rumor }
-import ./game { steer }
-import ./sound { FakeSpeaker, tune_lengths }
+import ./helpers { FakeSpeaker, line, prompt, rumor, steer, tune_lengths }
 import ./speaker { Speaker }
 
 with test_tabs, Speaker = FakeSpeaker {}
-
-pub fn line(tab: BrowserTab) -> Text {
-  tab.attribute(css(".route"), "d") else panic("no line is drawn")
-}
 
 fn fanfare_count() -> Int { tune_lengths().count(notes => notes == 5) }
 

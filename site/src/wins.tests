@@ -2,9 +2,7 @@
 import json
 import random
 import test_tabs { BrowserTab, css, open_blank_tab, open_tab, wait }
-import ./game { steer }
-import ./progress { has_tick }
-import ./sound { FakeSpeaker }
+import ./helpers { FakeSpeaker, has_tick, steer }
 import ./speaker { Speaker }
 
 with test_tabs, Speaker = FakeSpeaker {}
