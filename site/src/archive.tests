@@ -1,12 +1,10 @@
 import ./model { every_line, finished_lines, route_along, small_puzzles }
-import ./route { from_directions }
+import ./samples { along }
 import ./tales
 import ./wording { sentence }
 
 const first_tale = tales.all[0].puzzle()
 const puzzles = small_puzzles()
-
-fn along(directions: Str) -> List<Spot> { from_directions(first_tale.village(), directions).spots }
 
 fn after_filing(lines: [List<Spot>]) -> List<(Text, List<Spot>)> {
   archive = Archive(first_tale.fact, first_tale.village(), lines)

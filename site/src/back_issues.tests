@@ -1,7 +1,7 @@
-import test_tabs { BrowserTab, css, open_blank_tab, open_tab, wait }
+import test_tabs { BrowserTab, css, open_tab, wait }
 import ./helpers {
-  FakeSpeaker, front_page, last_tale_stories, line, listed, open_last_tale, open_list, play, prompt,
-  read_issue, steer, tally,
+  FakeSpeaker, desktop, front_page, last_tale_stories, line, listed, open_last_tale, open_list,
+  open_page, play, prompt, read_issue, steer, tally,
 }
 import ./speaker { Speaker }
 import ./wording { sentence }
@@ -115,8 +115,7 @@ test "the dull fact is filed, and can be printed but not dared" {
 }
 
 test "the comic of a route that passes nobody says that every word is true" {
-  tab = open_tab("/?village=hamlet-3")
-  tab.resize(1400, 900)
+  tab = open_page("/?village=hamlet-3", window: desktop)
   steer(tab, "eeen")
   read_issue(tab, 1)
   expect tab.texts(css(".finale header p"))

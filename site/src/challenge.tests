@@ -2,6 +2,7 @@ import codec
 import sha256
 import ./edition { every_tale }
 import ./model { every_story }
+import ./samples { edition_named }
 
 const third_tale = Challenge(Edition.tale(3))
 
@@ -52,7 +53,7 @@ test "every story of every tale has a link that wants just that story" {
 test "so does every story of a daily or a random village" {
   set_time_limit(120s)
   id = each("daily-2027-01-08", "hamlet-3", "hamlet--1", "village-33", "town-77", "town-999999")
-  expect_links_read_back(Edition.from_id(id) else panic("the link isn't read"))
+  expect_links_read_back(edition_named(id))
 }
 
 // As in edition.tests, this answer is a promise to whoever has shared one of these links.

@@ -1,12 +1,14 @@
 // Dares, as they're sent and played in the page.
 import json
 import test_tabs { BrowserTab, css, open_blank_tab, open_tab, role, wait }
-import ./edition { Edition, every_tale }
+import ./edition { every_tale }
 import ./helpers {
-  FakeSpeaker, has_tick, line, listed, play, prompt, read_issue, rumor, steer, tally, title,
+  FakeSpeaker, desktop, follow_hint, has_tick, line, listed, open_page, play, prompt, read_issue,
+  rumor, steer, tally, title,
 }
 import ./model { every_story }
 import ./prompts { spot_name }
+import ./samples { edition_named }
 import ./speaker { Speaker }
 
 with test_tabs, Speaker = FakeSpeaker {}
@@ -58,13 +60,7 @@ test "the hints win a dare, which is passed on, and leads to a village that it h
   expect wanted(tab) == six_frogs and rumor(tab) == "One mayor carried three frogs by the pond"
   expect tab.texts(css(".wanted mark")) == ["Six", "frogs", "mayors"]
   expect is_untouched(tab) and tally(tab) == "0 of 9" and tab.count(css(".alert")) == 0
-  for _ in 0..7 {
-    tab.press("h")
-    advice = prompt(tab)
-    next = advice.strip_prefix("Psst! Follow the blue dots to ")?.strip_suffix(".")
-    tab.press_in(next else panic("there's no hint"), "enter")
-  }
-
+  for _ in 0..7 { follow_hint(tab) }
   expect prompt(tab).starts_with("Scoop!") and has_tick(tab) and tab.count(css("nav .won")) == 0
   wait(1s)
   expect tab.texts(css("dialog :is(.headline, .stamp)")) == [six_frogs, "Scoop!"]
@@ -91,8 +87,10 @@ test "in a dare, the village's own headline is a misprint, and wins nothing by b
 }
 
 test "a link that dares the village's own headline is just that village's puzzle" {
-  tab = open_tab("/?village=tale-3&dare=eight-frogs-carried-two-mayors-by-the-pond")
-  tab.resize(1400, 900)
+  tab = open_page(
+    "/?village=tale-3&dare=eight-frogs-carried-two-mayors-by-the-pond",
+    window: desktop,
+  )
   expect title(tab) == "No. 3: The Second Post" and tab.texts(css("nav [aria-current]")) == ["3"]
   expect tab.count(css(".toast, [role=alert], .unsaved")) == 0
   steer(tab, "sseenwneess")
@@ -144,7 +142,7 @@ test "a dare from a daily or a random village is won without ticking it, or Dail
 }
 
 fn misprint_stops(id: Str) -> List<Text> {
-  puzzle = (Edition.from_id(id) else panic("the link isn't read")).puzzle()
+  puzzle = edition_named(id).puzzle()
   for story, spots in every_story(puzzle) {
     if story == puzzle.fact or story == puzzle.headline { continue }
     return spots[1..].map(spot => spot_name(puzzle.village(), spot))

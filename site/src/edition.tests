@@ -2,6 +2,7 @@ import codec
 import sha256
 import ./generator { promised }
 import ./model { doors_passed, winning_lines, wrong_orders }
+import ./samples { edition_named }
 import ./village { Spot }
 import ./wording { sentence }
 
@@ -26,7 +27,7 @@ test "a damaged id names no edition" {
 }
 
 test "any day that a link can name has a village" {
-  edition = Edition.from_id(each("daily-0001-01-01", "daily-9999-12-31")) else panic("not read")
+  edition = edition_named(each("daily-0001-01-01", "daily-9999-12-31"))
   expect edition.puzzle().village().doorsteps.size == 6
 }
 
@@ -60,7 +61,7 @@ test "random villages don't repeat, and have every kind of villager" {
 
 // All that a player is given by this link. The plan is drawn as in tales.stet.
 fn shown(id: Str) -> Text {
-  edition = Edition.from_id(id) else panic("the link isn't read")
+  edition = edition_named(id)
   puzzle = edition.puzzle()
   village = puzzle.village()
 

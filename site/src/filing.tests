@@ -1,8 +1,9 @@
-import test_tabs { css, open_blank_tab, open_tab }
-import ./helpers { FakeSpeaker, corner_count, has_tick, listed, play, steer, tally }
-import ./route { from_directions }
+import test_tabs { css, open_tab }
+import ./helpers {
+  FakeSpeaker, corner_count, desktop, has_tick, listed, open_page, play, steer, tally,
+}
+import ./samples { along }
 import ./speaker { Speaker }
-import ./tales
 
 with test_tabs, Speaker = FakeSpeaker {}
 
@@ -10,14 +11,8 @@ const geese = "Misprint One vicar carried two geese at the market"
 const hares = "Misprint Two hares carried one vicar at the market"
 const vicars = "Misprint Two vicars carried four hares at the market"
 
-fn along(directions: Str) -> List<Spot> {
-  from_directions(tales.all[0].puzzle().village(), directions).spots
-}
-
 test "a finished line that was saved before there were back issues is filed" {
-  tab = open_blank_tab()
-  tab.store(:local, "route-tale-1", json.encode(along("eee")))
-  tab.visit("/")
+  tab = open_page("/", saved: [("route-tale-1", json.encode(along("eee")))])
   tab.press("r")
   tab.reload()
   expect listed(tab) == [geese]
@@ -88,8 +83,7 @@ test "a browser that can't save still collects, and saves them all once it can" 
 }
 
 test "clearing the site's data takes an open tab's tick at once, but its back issues on a reload" {
-  tab = open_tab("/?village=tale-1")
-  tab.resize(1400, 900)
+  tab = open_page("/?village=tale-1", window: desktop)
   play(tab, ["nessene"])
   expect has_tick(tab) and tally(tab) == "1 of 7" and tab.is_enabled("Redo")
   for key in tab.stored_keys(:local) { tab.store(:local, key, none) }
@@ -100,12 +94,11 @@ test "clearing the site's data takes an open tab's tick at once, but its back is
 
 test "of three saves that are cut short, only the back issues keep anything" {
   whole = `[{"column":0,"row":1},{"column":1,"row":1},{"column":2,"row":1},{"column":3,"row":1}]`
-  tab = open_blank_tab()
-  tab.resize(1400, 900)
-  tab.store(:local, "issues-tale-1", "[{whole},[\{\"col")
-  tab.store(:local, "route-tale-1", whole[..whole.size - 1])
-  tab.store(:local, "progress", `{"won":["tale-1","ta`)
-  tab.visit("/?village=tale-1")
+  tab = open_page("/?village=tale-1", window: desktop, saved: [
+    ("issues-tale-1", "[{whole},[\{\"col"),
+    ("route-tale-1", whole[..whole.size - 1]),
+    ("progress", `{"won":["tale-1","ta`),
+  ])
   expect tally(tab) == "1 of 7" and corner_count(tab) == 1 and not has_tick(tab)
   expect tab.count(css(".toast, [role=alert], .unsaved")) == 0
 }

@@ -1,7 +1,11 @@
-import test_tabs { BrowserTab, css, open_blank_tab, open_tab, wait }
+import test_tabs { BrowserTab, css, open_tab, wait }
 import ./generator { Scale }
-import ./helpers { FakeSpeaker, expect_random_village, prompt, steer, title, tune_lengths, walk }
+import ./helpers {
+  FakeSpeaker, desktop, expect_random_village, follow_hint, open_page, prompt, steer, title,
+  tune_lengths, walk,
+}
 import ./prompts { spot_name }
+import ./samples { edition_named }
 import ./speaker { Speaker }
 
 with test_tabs
@@ -31,10 +35,7 @@ test "a win shows the comic of the player's own route, and leads on to the next 
 
 test "“Next tale” goes by number, even to a won tale, and after the last to the first that's unwon"
     with Speaker = FakeSpeaker {} {
-  tab = open_blank_tab()
-  tab.resize(1400, 900)
-  tab.store(:local, "progress", `{"won":["tale-2","tale-4"]}`)
-  tab.visit("/")
+  tab = open_page("/", window: desktop, saved: [("progress", `{"won":["tale-2","tale-4"]}`)])
   steer(tab, "nessene")
   wait(1s)
   tab.click("Next tale")
@@ -103,7 +104,7 @@ test "the keys can't change the route behind a winning comic" {
 
 test "a made-up village can be won, and its dare leads a friend to the same puzzle" {
   (id, next_scale) = each(("hamlet-0", "hamlet"), ("daily-2027-01-08", "village"))
-  solution = (Edition.from_id(id) else panic("the link isn't read")).puzzle().solution
+  solution = edition_named(id).puzzle().solution
   tab = open_tab("/?village={id}")
   for spot in solution.spots[1..] { tab.press_in(spot_name(solution.village, spot), "enter") }
   wait(1s)
@@ -115,13 +116,7 @@ test "a made-up village can be won, and its dare leads a friend to the same puzz
 }
 
 fn win_by_hints(tab: BrowserTab) {
-  while not prompt(tab).starts_with("Scoop!") {
-    tab.press("h")
-    advice = prompt(tab)
-    next = advice.strip_prefix("Psst! Follow the blue dots to ")?.strip_suffix(".")
-    tab.press_in(next else panic("there's no hint"), "enter")
-  }
-
+  while not prompt(tab).starts_with("Scoop!") { follow_hint(tab) }
   wait(1s)
 }
 

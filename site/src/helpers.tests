@@ -2,9 +2,10 @@
 // only one file needs stays in that file.
 import json
 import test_tabs { BrowserTab, css, open_blank_tab, wait }
-import ./edition { Edition, expect_order_matters }
+import ./edition { expect_order_matters }
 import ./generator { Scale }
 import ./model { every_story }
+import ./samples { edition_named }
 import ./speaker { Speaker }
 import ./tales
 import ./wording { sentence }
@@ -19,32 +20,58 @@ pub FakeSpeaker is Speaker {
 // A mutter has four notes, and the fanfare has five.
 pub fn tune_lengths() -> List<Int> { Speaker.play.calls.map(call => call.args.frequencies.size) }
 
+pub const desktop = (1400, 900)
+
+// Opens a tab whose window, time zone and saved texts are set before the page loads.
+pub fn open_page(
+  address: Str,
+  window: (Int, Int)? = none,
+  zone: Str? = none,
+  saved: [(Str, Str)] = [],
+) -> BrowserTab {
+  tab = open_blank_tab()
+  if window is some((width, height)) { tab.resize(width, height) }
+  if zone is some(name) { tab.set_time_zone(name) }
+  for (key, text) in saved { tab.store(:local, key, text) }
+  tab.visit(address)
+  tab
+}
+
 pub const last_tale_stories = every_story(tales.all[9].puzzle())
 
 pub fn open_last_tale(filed: Int) -> BrowserTab {
-  tab = open_blank_tab()
   var routes = last_tale_stories.values()
   routes.truncate(filed)
-  tab.store(:local, "issues-tale-10", json.encode(routes))
-  tab.visit("/?village=tale-10")
-  tab
+  open_page("/?village=tale-10", saved: [("issues-tale-10", json.encode(routes))])
 }
 
 pub type Key = up | down | left | right | backspace | r
 
-table arrow(direction: u8) -> Str {
-  'n'  => "up"
-  'e'  => "right"
-  's'  => "down"
-  else => "left"
+// A move is a direction in the village, or else a command's key. A phone's map stands upright.
+pub fn key_for(move: Str, is_upright: Bool = false) -> Text {
+  way = ["n", "e", "s", "w"].find(move) else return move
+  if is_upright {
+    ["left", "down", "right", "up"][way]
+  } else {
+    ["up", "right", "down", "left"][way]
+  }
 }
 
+// Walks by the arrow keys, where "ees" is east, east and south.
 pub fn steer(tab: BrowserTab, directions: Str) {
-  for direction in directions.bytes { tab.press(arrow(direction)) }
+  for direction in directions.chars { tab.press(key_for("{direction}")) }
 }
 
 pub fn walk(tab: BrowserTab, stops: [Str]) {
   for stop in stops { tab.click(stop) }
+}
+
+// Asks for a hint, and takes the step that it names.
+pub fn follow_hint(tab: BrowserTab) {
+  tab.press("h")
+  advice = prompt(tab)
+  next = advice.strip_prefix("Psst! Follow the blue dots to ")?.strip_suffix(".")
+  tab.press_in(next else panic("there's no hint"), "enter")
 }
 
 // Draws each route in turn, closes any comic, and starts over.
@@ -104,7 +131,7 @@ pub fn listed(tab: BrowserTab) -> List<Text> {
 // The tab's address names a village of this size where the order matters, and that's what it shows.
 pub fn expect_random_village(tab: BrowserTab, scale: Scale) {
   id = tab.address().strip_prefix("/?village=") else panic("the address names no village")
-  edition = Edition.from_id(id) else panic("the link isn't read")
+  edition = edition_named(id)
   expect_order_matters(edition, scale)
   expect title(tab) == edition.title() and tab.count(css(".cast li")) == scale.houses
   expect tab.texts(css(".wanted .headline")) == [sentence(edition.puzzle().headline)]

@@ -1,5 +1,5 @@
 import test_tabs { BrowserTab, css, open_tab, role, wait }
-import ./helpers { FakeSpeaker, Key, prompt, rumor, tally }
+import ./helpers { FakeSpeaker, Key, desktop, open_page, prompt, rumor, tally }
 import ./speaker { Speaker }
 
 with test_tabs
@@ -76,15 +76,13 @@ test "a drag that's let go outside the map is over" {
 }
 
 test "the right mouse button draws nothing" {
-  tab = open_tab("/")
-  tab.resize(1400, 900)
+  tab = open_page("/", window: desktop)
   tab.right_click("the Baker")
   expect drawn(tab) == "A2"
 }
 
 test "a drag is over when the window loses the focus, though the button is still down" {
-  tab = open_tab("/")
-  tab.resize(1400, 900)
+  tab = open_page("/", window: desktop)
   move_to(tab, [(0, 1)])
   tab.pointer_down()
   move_to(tab, [(0, 0)])

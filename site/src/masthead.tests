@@ -1,7 +1,8 @@
 import clock { FakeClock, FakeRandom }
-import test_tabs { BrowserTab, css, open_blank_tab, open_tab, role, wait }
-import ./edition { expect_order_matters }
-import ./helpers { FakeSpeaker, expect_random_village, has_tick, rumor, steer, title, walk }
+import test_tabs { BrowserTab, css, open_tab, role, wait }
+import ./helpers {
+  FakeSpeaker, desktop, expect_random_village, has_tick, open_page, rumor, steer, title, walk,
+}
 import ./prompts { spot_name }
 import ./speaker { Speaker }
 
@@ -19,10 +20,7 @@ test "a win is ticked off, and the next visit opens at the next tale" {
 
 test "with all ten tales won, the page opens at the first" {
   ids = List.filled_by(10, i => "\"tale-{i + 1}\"")
-  tab = open_blank_tab()
-  tab.resize(1400, 900)
-  tab.store(:local, "progress", "\{\"won\":[{ids.join(",")}]}")
-  tab.visit("/")
+  tab = open_page("/", window: desktop, saved: [("progress", "\{\"won\":[{ids.join(",")}]}")])
   expect tab.count(css("nav .won")) == 10 and title(tab) == "No. 1: Pass It On"
 }
 
@@ -59,7 +57,7 @@ test "a shared link opens its own puzzle in the browser, however large its seed"
 // A test's clock starts just after 09:00 UTC on 2027-03-01.
 test "the daily village is the one for the player's own date" {
   (zone, date) = each(("Europe/London", "2027-03-01"), ("Pacific/Honolulu", "2027-02-28"))
-  tab = open_in_zone(zone, "/")
+  tab = open_page("/", zone: zone)
   tab.click("Daily")
   expect tab.address() == "/?village=daily-{date}"
 }
@@ -77,13 +75,6 @@ test "the daily village changes overnight, even in a tab that stayed open" {
 // This is 23:50 UTC on 2027-01-08.
 const late_evening_ms = 1_799_452_200_000
 
-fn open_in_zone(zone: Str, address: Str) -> BrowserTab {
-  tab = open_blank_tab()
-  tab.set_time_zone(zone)
-  tab.visit(address)
-  tab
-}
-
 // Whether the Daily button shows a tick, which a screen reader has to agree with.
 fn daily_has_tick(tab: BrowserTab) -> Bool {
   is_drawn = tab.count(css(".daily.won")) == 1
@@ -93,7 +84,7 @@ fn daily_has_tick(tab: BrowserTab) -> Bool {
 
 test "today's win ticks the Daily button until midnight, and the village's title for good"
     with Speaker = FakeSpeaker {}, Clock = FakeClock { ms: late_evening_ms } {
-  tab = open_in_zone("Europe/London", "/")
+  tab = open_page("/", zone: "Europe/London")
   tab.click("Daily")
   expect not has_tick(tab) and not daily_has_tick(tab)
   steer(tab, "eeneesswwwwseeee")
@@ -110,7 +101,7 @@ test "today's win ticks the Daily button until midnight, and the village's title
 
 test "a win in yesterday's village doesn't tick the Daily button"
     with Speaker = FakeSpeaker {}, Clock = FakeClock { ms: late_evening_ms } {
-  tab = open_in_zone("Europe/London", "/?village=daily-2027-01-07")
+  tab = open_page("/?village=daily-2027-01-07", zone: "Europe/London")
   steer(tab, "eswseseenenn")
   expect tab.texts(css(".journey .headline")) == ["Eleven geese watched four mayors at sea"]
   expect has_tick(tab) and not daily_has_tick(tab)
@@ -124,7 +115,7 @@ test "the Daily button's tick follows the player's own date, even in a hidden ta
     ("Asia/Tokyo", "2027-01-09", "2027-01-09"),
   )
   won = each("2027-01-08", "2027-01-09")
-  tab = open_in_zone(zone, "/")
+  tab = open_page("/", zone: zone)
   tab.store(:local, "progress", "\{\"won\":[\"daily-{won}\"]}")
   expect daily_has_tick(tab) == (won == date)
   tab.hide()

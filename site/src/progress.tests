@@ -1,6 +1,7 @@
 import test_tabs { BrowserTab, css, open_blank_tab, open_tab, wait }
-import ./helpers { FakeSpeaker, Key, corner_count, has_tick, line, rumor, steer, title }
+import ./helpers { FakeSpeaker, Key, corner_count, has_tick, line, open_page, rumor, steer, title }
 import ./prompts { spot_name }
+import ./samples { edition_named }
 import ./speaker { Speaker }
 import ./tales
 import ./trail { awkward_values }
@@ -8,9 +9,9 @@ import ./trail { awkward_values }
 with test_tabs
 
 test "wins that an earlier visit saved still count, and aren't saved twice" {
-  tab = open_blank_tab()
-  tab.store(:local, "progress", `{"won":["tale-1","daily-2027-01-08","tale-3"]}`)
-  tab.visit("/?village=tale-1")
+  tab = open_page("/?village=tale-1", saved: [
+    ("progress", `{"won":["tale-1","daily-2027-01-08","tale-3"]}`),
+  ])
   expect tab.texts(css("nav .won")) == ["1", "3"]
   steer(tab, tales.all[0].directions)
   expect tab.texts(css(".journey .stamp")) == ["Scoop!"]
@@ -60,7 +61,7 @@ test "a won hamlet keeps its tick, and doesn't share it with another of the same
 test "a win in every kind of village is remembered without its line" with Speaker = FakeSpeaker {} {
   set_time_limit(120s)
   id = each("tale-2", "daily-2027-01-07", "hamlet--1", "village-33", "town-0")
-  solution = (Edition.from_id(id) else panic("the link isn't read")).puzzle().solution
+  solution = edition_named(id).puzzle().solution
   (tab, onlooker) = (open_tab("/?village={id}"), open_tab("/?village={id}"))
   for spot in solution.spots[1..] {
     expect not has_tick(tab)
@@ -141,10 +142,8 @@ test "whatever interrupts a game, the route is as the player left it"
 }
 
 test "a saved route that was tampered with stops where it breaks the rules" {
-  tab = open_blank_tab()
   corners = [(0, 1), (0, 0), (1, 0), (1, 2), (2, 1), (3, 1)]
-  tab.store(:local, "route-tale-1", saved_text(corners))
-  tab.visit("/")
+  tab = open_page("/", saved: [("route-tale-1", saved_text(corners))])
   expect rumor(tab) == "Two vicars carried four hares at the market"
   expect tab.count(css("nav .won")) == 0
 
@@ -181,28 +180,26 @@ test "a saved line can be rubbed out and redone, even if its Redo is missing or 
 }
 
 test "a saved line is kept up to its first unreadable corner, and no further" {
-  tab = open_blank_tab()
   damaged = `[{"column":0,"row":0},{"column":0,"row":1},{"column":0},{"column":0,"row":2}]`
-  tab.store(:local, "route-tale-3", damaged)
-  tab.visit("/?village=tale-3")
+  tab = open_page("/?village=tale-3", saved: [("route-tale-3", damaged)])
   expect corners_on_line(tab) == ["the well", "corner A2"] and tab.is_disabled("Redo")
 }
 
 test "a saved Redo is kept up to its first unreadable corner" with Speaker = FakeSpeaker {} {
-  tab = open_blank_tab()
   damaged = `[{"column":0,"row":0},{"column":0,"row":1},{"column":0,"row":2},{"column":1}]`
-  tab.store(:local, "route-tale-3", saved_text([(0, 0), (0, 1)]))
-  tab.store(:local, "drawn-tale-3", damaged)
-  tab.visit("/?village=tale-3")
+  tab = open_page("/?village=tale-3", saved: [
+    ("route-tale-3", saved_text([(0, 0), (0, 1)])),
+    ("drawn-tale-3", damaged),
+  ])
   expect corners_on_line(tab) == ["the well", "corner A2"]
   tab.click("Redo")
   expect corners_on_line(tab) == ["the well", "corner A2", "corner A3"]
 }
 
 test "nothing is kept of a saved line or Redo that doesn't start at the well" {
-  tab = open_blank_tab()
-  tab.store(:local, each("route-tale-3", "drawn-tale-3"), saved_text([(2, 2), (0, 1), (0, 2)]))
-  tab.visit("/?village=tale-3")
+  tab = open_page("/?village=tale-3", saved: [
+    (each("route-tale-3", "drawn-tale-3"), saved_text([(2, 2), (0, 1), (0, 2)])),
+  ])
   expect corners_on_line(tab) == ["the well"] and tab.is_disabled("Redo")
 }
 

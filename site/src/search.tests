@@ -6,6 +6,7 @@ import ./model {
 }
 import ./puzzle { Outcome, four_vicars, hamlet }
 import ./route { from_directions }
+import ./samples { edition_named }
 import ./wording { sentence }
 
 // A 3 by 3 grid is known to have 12 self-avoiding walks between opposite corners.
@@ -69,7 +70,7 @@ test "each village has this many different stories" {
   expect every_tale().map(tale => story_count(tale.puzzle()))
     == [7, 7, 9, 11, 25, 34, 61, 63, 74, 189]
   for (id, total) in [("daily-2027-01-08", 34), ("town-77", 53), ("hamlet-3", 8)] {
-    expect story_count((Edition.from_id(id) else panic("the link isn't read")).puzzle()) == total
+    expect story_count(edition_named(id).puzzle()) == total
   }
 }
 

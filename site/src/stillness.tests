@@ -1,9 +1,9 @@
 // Nothing that's done to the line moves the map or its buttons from under the pointer.
 import random
-import test_tabs { BoundingBox, BrowserTab, css, open_blank_tab, wait }
+import test_tabs { BoundingBox, BrowserTab, css, wait }
 import ./helpers {
-  FakeSpeaker, corner_count, has_tick, last_tale_stories, open_last_tale, prompt, rumor, steer,
-  tally,
+  FakeSpeaker, corner_count, desktop, has_tick, key_for, last_tale_stories, open_last_tale,
+  open_page, prompt, rumor, steer, tally,
 }
 import ./prompts { spot_name }
 import ./speaker { Speaker }
@@ -11,13 +11,6 @@ import ./tales
 import ./wording { sentence }
 
 with test_tabs, Speaker = FakeSpeaker {}
-
-fn open_window(address: Str, width: Int, height: Int) -> BrowserTab {
-  tab = open_blank_tab()
-  tab.resize(width, height)
-  tab.visit(address)
-  tab
-}
 
 fn lane_count(tab: BrowserTab) -> Int { corner_count(tab) - 1 }
 
@@ -30,7 +23,7 @@ fn scroll_to_bottom(tab: BrowserTab) { scroll_down(tab, 10_000.0) }
 
 // The line is one lane short of a win, and its strip has two rows.
 fn nearly_win_tale_7(width: Int, height: Int) -> BrowserTab {
-  tab = open_window("/?village=tale-7", width, height)
+  tab = open_page("/?village=tale-7", window: (width, height))
   steer(tab, "eeeenwwnwwneeese")
   tab
 }
@@ -104,7 +97,7 @@ fn scroll_to_top(tab: BrowserTab) { scroll_down(tab, -10_000.0) }
 
 test "a scrolled page stays as tall when the strip shrinks, until a move is made further up" {
   set_time_limit(120s)
-  tab = open_window("/?village=tale-7", 1400, 900)
+  tab = open_page("/?village=tale-7", window: desktop)
   first_height = page_height(tab, 900.0)
   scroll_to_top(tab)
   steer(tab, "eeeenwwnwwneeese")
@@ -120,7 +113,7 @@ test "a scrolled page stays as tall when the strip shrinks, until a move is made
 test "after a win, four clicks on Undo rub out four lanes" {
   set_time_limit(120s)
   (width, height) = each((1400, 900), (1366, 768), (820, 1100))
-  tab = open_window("/?village=tale-3", width, height)
+  tab = open_page("/?village=tale-3", window: (width, height))
   steer(tab, "sseenwneess")
   wait(1s)
   tab.click("Close")
@@ -133,16 +126,6 @@ test "after a win, four clicks on Undo rub out four lanes" {
 // Where everything that has to keep still is on the screen.
 fn places(tab: BrowserTab) -> List<BoundingBox> {
   [css(".map"), "Undo", "Redo", "Start over"].map(target => tab.bounding_box(target))
-}
-
-// A move is a direction in the village, or else a command's key. A phone's map stands upright.
-fn key_for(move: Str, width: Int) -> Text {
-  way = ["n", "e", "s", "w"].find(move) else return move
-  if width <= 600 {
-    ["left", "down", "right", "up"][way]
-  } else {
-    ["up", "right", "down", "left"][way]
-  }
 }
 
 // In the last tale, this is refused, wins, is rubbed out and redone, gets a hint, and is
@@ -158,13 +141,13 @@ const windows = [
 test "in any window, however it's scrolled, no move shifts anything under the pointer" {
   set_time_limit(240s)
   (width, height) = windows[each(0..windows.size)]
-  tab = open_window("/?village=tale-10", width, height)
+  tab = open_page("/?village=tale-10", window: (width, height))
   var luck = random.new(width)
   for move in tour.words() {
     scroll_to_bottom(tab)
     if luck.chance(0.5) { scroll_down(tab, -F64(luck.below(1500))) }
     before = places(tab)
-    tab.press(key_for(move, width))
+    tab.press(key_for(move, is_upright: width <= 600))
     wait(1s)
     expect places(tab) == before
     if tab.count(css("dialog")) > 0 {
@@ -196,7 +179,10 @@ test "at any width, a title's tick doesn't shift anything under the pointer" {
 
   // The steps are narrower than a tick, so one of them leaves it no room beside the title.
   widths = List.filled_by(11, i => 240 + 15 * i)
-  tab = open_window("/?village=tale-3&dare=six-frogs-carried-three-mayors-by-the-pond", 1400, 900)
+  tab = open_page(
+    "/?village=tale-3&dare=six-frogs-carried-three-mayors-by-the-pond",
+    window: desktop,
+  )
   before = places_by_width(tab, widths)
   steer(tab, "eeswsee")
   tab.press("r")

@@ -1,8 +1,8 @@
 // A win is saved, or the player is told that it wasn't.
 import json
 import random
-import test_tabs { BrowserTab, css, open_blank_tab, open_tab, wait }
-import ./helpers { FakeSpeaker, has_tick, steer }
+import test_tabs { BrowserTab, css, open_tab, wait }
+import ./helpers { FakeSpeaker, has_tick, open_page, steer }
 import ./speaker { Speaker }
 
 with test_tabs, Speaker = FakeSpeaker {}
@@ -146,15 +146,8 @@ test "clearing the site's data clears the ticks that were saved" {
   expect ticks(open_fresh()) == "2"
 }
 
-fn open_with_saved(text: Str) -> BrowserTab {
-  tab = open_blank_tab()
-  tab.store(:local, "progress", text)
-  tab.visit("/?village=tale-5")
-  tab
-}
-
 test "a damaged entry among the saved wins is dropped alone, with no notice" {
-  tab = open_with_saved(`{"won":["tale-1",5,"tale-2"]}`)
+  tab = open_page("/?village=tale-5", saved: [("progress", `{"won":["tale-1",5,"tale-2"]}`)])
   expect ticks(tab) == "1 2"
   win(tab, 4)
   expect tab.count(css(".toast, [role=alert], .unsaved")) == 0
