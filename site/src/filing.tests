@@ -1,6 +1,6 @@
 import test_tabs { css, open_tab }
 import ./helpers {
-  FakeSpeaker, corner_count, desktop, has_tick, listed, open_page, play, steer, tally,
+  FakeSpeaker, desktop, has_tick, lane_count, listed, open_page, play, steer, tally,
 }
 import ./samples { along }
 import ./speaker { Speaker }
@@ -99,7 +99,7 @@ test "of three saves that are cut short, only the back issues keep anything" {
     ("route-tale-1", whole[..whole.size - 1]),
     ("progress", `{"won":["tale-1","ta`),
   ])
-  expect tally(tab) == "1 of 7" and corner_count(tab) == 1 and not has_tick(tab)
+  expect tally(tab) == "1 of 7" and lane_count(tab) == 0 and not has_tick(tab)
   expect tab.count(css(".toast, [role=alert], .unsaved")) == 0
 }
 

@@ -2,12 +2,14 @@
 // only one file needs stays in that file.
 import json
 import test_tabs { BrowserTab, css, open_blank_tab, wait }
+import ./chart { Chart }
 import ./edition { expect_order_matters }
 import ./generator { Scale }
 import ./model { every_story }
 import ./samples { edition_named }
 import ./speaker { Speaker }
 import ./tales
+import ./village { Spot }
 import ./wording { sentence }
 
 pub data FakeSpeaker {}
@@ -107,11 +109,32 @@ pub fn has_tick(tab: BrowserTab) -> Bool {
   is_drawn
 }
 
+// The line on the map, as in "A2 A1 B1". A screen reader is told of it by which corners' buttons
+// are pressed, so those have to agree.
 pub fn line(tab: BrowserTab) -> Text {
-  tab.attribute(css(".route"), "d") else panic("no line is drawn")
+  corners = corners_of(tab.attribute(css(".route"), "d") else panic("no line is drawn"))
+  labels = corners.map(name => "[aria-label='corner {name}']") + ["[aria-label='the well']"]
+  expect tab.count(css(".spot[aria-pressed=true]")) == corners.size
+  expect tab.count(css(".spot[aria-pressed=false]:is({labels.join(", ")})")) == 0
+  corners.join(" ")
 }
 
-pub fn corner_count(tab: BrowserTab) -> Int { tab.count(css(".spot[aria-pressed=true]")) }
+pub fn lane_count(tab: BrowserTab) -> Int { line(tab).bytes.count(byte => byte == ' ') }
+
+// Unless the window is a phone's, every village is drawn at this chart's points.
+const largest_chart = Chart { columns: 5, rows: 4, is_upright: false }
+const all_corners = List.filled_by(20, i => Spot { column: i % 5, row: i / 5 })
+
+// The names of the corners that an SVG path goes through. It has to bend just as the lanes do.
+pub fn corners_of(path: Str) -> List<Text> {
+  spots = path.replace("M", "").split_text(" Q").list().map(piece => {
+    found = all_corners.first_where(it => " {piece}".ends_with(" {largest_chart.point(it).pair()}"))
+    found else panic("the path leaves the corners")
+  })
+
+  expect path == largest_chart.path(spots)
+  spots.map(spot => "{Char(u8(spot.column) + 'A')}{spot.row + 1}")
+}
 
 // What the button counts, as in "2 of 7".
 pub fn tally(tab: BrowserTab) -> Text {

@@ -1,5 +1,5 @@
 import test_tabs { BrowserTab, css, open_tab, role, wait }
-import ./helpers { FakeSpeaker, Key, desktop, open_page, prompt, rumor, tally }
+import ./helpers { FakeSpeaker, Key, corners_of, desktop, line, open_page, prompt, rumor, tally }
 import ./speaker { Speaker }
 
 with test_tabs
@@ -21,24 +21,6 @@ fn move_to(tab: BrowserTab, corners: [(Int, Int)]) {
   }
 }
 
-fn drawn(tab: BrowserTab) -> Text {
-  corners_of(tab.attribute(css(".route"), "d") else panic("no line is drawn"))
-}
-
-// The corners that an SVG path goes through, as in "A2 A1 B1".
-fn corners_of(path: Str) -> Text {
-  var names = List<Text>()
-  for piece in path.replace("M", "").split_text(" Q") {
-    for i in 0..12 {
-      if " {piece}".ends_with(" {at(i % 4, i / 4).pair()}") {
-        names.push("{Char(u8(i % 4) + 'A')}{i / 4 + 1}")
-      }
-    }
-  }
-
-  names.join(" ")
-}
-
 fn start_drag() -> BrowserTab {
   tab = open_tab("/")
   move_to(tab, [(0, 1)])
@@ -51,17 +33,17 @@ test "a quick drag draws every lane that it passes, and stays drawn when it's le
   move_to(tab, [(0, 0), (1, 0), (1, 2)])
   tab.pointer_up()
   move_to(tab, [(2, 2)])
-  expect drawn(tab) == "A2 A1 B1 B2 B3"
+  expect line(tab) == "A2 A1 B1 B2 B3"
   expect rumor(tab) == "Four hares carried two vicars at the market"
 }
 
 test "a drag can't cross its own line, but can retrace it" {
   tab = start_drag()
   move_to(tab, [(2, 1), (2, 0), (1, 0), (1, 2)])
-  expect drawn(tab) == "A2 B2 C2 C1 B1"
+  expect line(tab) == "A2 B2 C2 C1 B1"
   expect prompt(tab) == "A rumor can't cross its own path."
   move_to(tab, [(1, 0), (2, 0), (1, 0), (2, 0)])
-  expect drawn(tab) == "A2 B2 C2 C1"
+  expect line(tab) == "A2 B2 C2 C1"
   expect rumor(tab) == "One vicar carried two geese at the market"
 }
 
@@ -72,13 +54,13 @@ test "a drag that's let go outside the map is over" {
   expect tab.count(css(".leash")) == 1
   tab.pointer_up()
   move_to(tab, [(0, 0), (1, 0)])
-  expect drawn(tab) == "A2 A1" and tab.count(css(".leash")) == 0
+  expect line(tab) == "A2 A1" and tab.count(css(".leash")) == 0
 }
 
 test "the right mouse button draws nothing" {
   tab = open_page("/", window: desktop)
   tab.right_click("the Baker")
-  expect drawn(tab) == "A2"
+  expect line(tab) == "A2"
 }
 
 test "a drag is over when the window loses the focus, though the button is still down" {
@@ -91,7 +73,7 @@ test "a drag is over when the window loses the focus, though the button is still
   tab.hide()
   tab.show()
   move_to(tab, [(1, 0)])
-  expect drawn(tab) == "A2 A1"
+  expect line(tab) == "A2 A1"
 }
 
 test "a finger draws, and a second finger is ignored" {
@@ -104,7 +86,7 @@ test "a finger draws, and a second finger is ignored" {
   tab.finger_up(finger: 2)
   tab.finger_move(css(".map"), twins.x, twins.y)
   tab.finger_up()
-  expect drawn(tab) == "A2 B2 C2"
+  expect line(tab) == "A2 B2 C2"
 }
 
 test "the keys walk, undo and start over" {
@@ -112,12 +94,12 @@ test "the keys walk, undo and start over" {
   tab.press("left")
   expect tab.texts(css(".prompt.refused")) == ["No lane runs that way."]
   for key in ["up", "right", "right", "left", "down", "down"] { tab.press(key) }
-  expect drawn(tab) == "A2 A1 B1 B2 B3"
+  expect line(tab) == "A2 A1 B1 B2 B3"
   tab.press("backspace")
-  expect drawn(tab) == "A2 A1 B1 B2"
+  expect line(tab) == "A2 A1 B1 B2"
   tab.press("r")
   tab.press_in("corner B2", "enter")
-  expect drawn(tab) == "A2 B2"
+  expect line(tab) == "A2 B2"
 }
 
 test "a hint is drawn where its words say, and is still there when the player has gone back" {
@@ -129,7 +111,7 @@ test "a hint is drawn where its words say, and is still there when the player ha
     == "Psst! This line can't win. Go back to corner A2, and follow the blue dots to the Baker."
   lane = tab.attribute(css(".hint-lane"), "d") else panic("no hint is drawn")
   expect lane.starts_with("M{at(0, 1).pair()}") and lane.ends_with(at(0, 2).pair())
-  expect drawn(tab) == "A1 A2 B2" and tab.texts(css(".map .label")) == ["A2"]
+  expect line(tab) == "A1 A2 B2" and tab.texts(css(".map .label")) == ["A2"]
   tab.press("left")
   expect prompt(tab) == "Psst! Follow the blue dots to the Baker."
   expect tab.attribute(css(".hint-lane"), "d") == lane
@@ -141,7 +123,7 @@ type Keys = List<Key> where it.size <= 5
 
 fn hinted_lane(tab: BrowserTab) -> Text? {
   if tab.count(css(".hint-lane")) == 0 { return none }
-  corners_of(try tab.attribute(css(".hint-lane"), "d"))
+  corners_of(try tab.attribute(css(".hint-lane"), "d")).join(" ")
 }
 
 test "a hint stays until the player draws more, or goes back past it" (before: Keys, after: Keys)
@@ -155,9 +137,10 @@ test "a hint stays until the player draws more, or goes back past it" (before: K
 
   var is_wanted = true
   for key in after {
-    line = drawn(tab)
+    old_line = line(tab)
     tab.press(key.name)
-    if drawn(tab).size > line.size or not drawn(tab).contains(lane[..2]) { is_wanted = false }
+    new_line = line(tab)
+    if new_line.size > old_line.size or not new_line.contains(lane[..2]) { is_wanted = false }
     expect hinted_lane(tab) == (if is_wanted { lane } else { none })
   }
 }
@@ -176,11 +159,11 @@ test "a drag that brushes the last door and goes back hasn't won until it's redo
   tab = start_drag()
   move_to(tab, [(0, 0), (1, 0), (1, 2), (2, 2), (2, 1), (3, 1), (2, 1), (2, 2)])
   tab.pointer_up()
-  expect drawn(tab) == "A2 A1 B1 B2 B3 C3" and tab.count(css(".won")) == 0
+  expect line(tab) == "A2 A1 B1 B2 B3 C3" and tab.count(css(".won")) == 0
   expect tally(tab) == "0 of 7"
   tab.click("Redo")
   wait(1s)
-  expect drawn(tab) == "A2 A1 B1 B2 B3 C3 C2 D2" and tab.count(css("dialog")) == 0
+  expect line(tab) == "A2 A1 B1 B2 B3 C3 C2 D2" and tab.count(css("dialog")) == 0
   expect tab.texts(css(".won")) == ["1", "No. 1: Pass It On"]
   expect tally(tab) == "1 of 7"
 }
@@ -204,7 +187,7 @@ test "a lane that's dragged again leaves nothing to redo" {
   move_to(tab, [(0, 0), (2, 0), (0, 0)])
   expect tab.is_enabled("Redo")
   move_to(tab, [(1, 0)])
-  expect drawn(tab) == "A2 A1 B1" and tab.is_disabled("Redo")
+  expect line(tab) == "A2 A1 B1" and tab.is_disabled("Redo")
 }
 
 test "a winner who overshoots by a key, or onto their own line, isn't told to try another way" {
@@ -224,7 +207,8 @@ test "a winner who overshoots by a key, or onto their own line, isn't told to tr
 test "each lane is drawn between its own corners" {
   tab = open_tab("/?village=tale-2")
   outline = tab.attribute(css(".lane"), "d") else panic("no lanes are drawn")
-  expect outline.split_text(" M").map(lane => corners_of(lane)).sorted() == [
+  lanes = outline.replace(" M", "\nM").lines()
+  expect lanes.map(lane => corners_of(lane).join(" ")).sorted() == [
     "A1 A2", "A1 B1", "A2 A3", "A2 B2", "A3 B3", "B1 B2", "B1 C1", "B2 C2", "B3 C3", "C1 C2",
     "C1 D1", "C2 C3", "C2 D2", "C3 D3", "D1 D2", "D2 D3",
   ]

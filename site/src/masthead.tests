@@ -1,7 +1,7 @@
 import clock { FakeClock, FakeRandom }
 import test_tabs { BrowserTab, css, open_tab, role, wait }
 import ./helpers {
-  FakeSpeaker, desktop, expect_random_village, has_tick, open_page, rumor, steer, title, walk,
+  FakeSpeaker, desktop, expect_random_village, has_tick, line, open_page, rumor, steer, title, walk,
 }
 import ./prompts { spot_name }
 import ./speaker { Speaker }
@@ -191,8 +191,8 @@ test "whatever the query, /index.html shows and plays the same game as /"
   expect shown(tabs[1]) == shown(tabs[0])
 }
 
-fn map_of(tab: BrowserTab) -> (Text?, Text?, List<Text>) {
-  (tab.attribute(css(".lane"), "d"), tab.attribute(css(".route"), "d"), tab.texts(css(".house")))
+fn map_of(tab: BrowserTab) -> (Text?, Text, List<Text>) {
+  (tab.attribute(css(".lane"), "d"), line(tab), tab.texts(css(".house")))
 }
 
 // Each of these tabs draws the same random numbers.

@@ -1,5 +1,5 @@
-import test_tabs { BrowserTab, css, open_blank_tab, open_tab, wait }
-import ./helpers { FakeSpeaker, Key, corner_count, has_tick, line, open_page, rumor, steer, title }
+import test_tabs { css, open_blank_tab, open_tab, wait }
+import ./helpers { FakeSpeaker, Key, has_tick, line, open_page, rumor, steer, title }
 import ./prompts { spot_name }
 import ./samples { edition_named }
 import ./speaker { Speaker }
@@ -121,7 +121,7 @@ test "whatever interrupts a game, the route is as the player left it"
   tab = open_tab("/?village=tale-2")
   steer(tab, "se")
   tab.press(Key.all[each(0..Key.all.size)].name)
-  line = tab.attribute(css(".route"), "d")
+  as_left = line(tab)
 
   // This tale's well is at the same corner, so a route through it would fit the other.
   elsewhere = "/?village=tale-3"
@@ -138,7 +138,7 @@ test "whatever interrupts a game, the route is as the player left it"
     }
   }
 
-  expect tab.attribute(css(".route"), "d") == line
+  expect line(tab) == as_left
 }
 
 test "a saved route that was tampered with stops where it breaks the rules" {
@@ -182,7 +182,7 @@ test "a saved line can be rubbed out and redone, even if its Redo is missing or 
 test "a saved line is kept up to its first unreadable corner, and no further" {
   damaged = `[{"column":0,"row":0},{"column":0,"row":1},{"column":0},{"column":0,"row":2}]`
   tab = open_page("/?village=tale-3", saved: [("route-tale-3", damaged)])
-  expect corners_on_line(tab) == ["the well", "corner A2"] and tab.is_disabled("Redo")
+  expect line(tab) == "A1 A2" and tab.is_disabled("Redo")
 }
 
 test "a saved Redo is kept up to its first unreadable corner" with Speaker = FakeSpeaker {} {
@@ -191,24 +191,16 @@ test "a saved Redo is kept up to its first unreadable corner" with Speaker = Fak
     ("route-tale-3", saved_text([(0, 0), (0, 1)])),
     ("drawn-tale-3", damaged),
   ])
-  expect corners_on_line(tab) == ["the well", "corner A2"]
+  expect line(tab) == "A1 A2"
   tab.click("Redo")
-  expect corners_on_line(tab) == ["the well", "corner A2", "corner A3"]
+  expect line(tab) == "A1 A2 A3"
 }
 
 test "nothing is kept of a saved line or Redo that doesn't start at the well" {
   tab = open_page("/?village=tale-3", saved: [
     (each("route-tale-3", "drawn-tale-3"), saved_text([(2, 2), (0, 1), (0, 2)])),
   ])
-  expect corners_on_line(tab) == ["the well"] and tab.is_disabled("Redo")
-}
-
-// They're in the map's order, row by row.
-fn corners_on_line(tab: BrowserTab) -> List<Text> {
-  village = tales.all[2].puzzle().village()
-  village.spots()
-    .map(spot => spot_name(village, spot))
-    .filter(name => tab.attribute(name, "aria-pressed") == "true")
+  expect line(tab) == "A1" and tab.is_disabled("Redo")
 }
 
 test "two tabs in one village each have their own Redo, and the later move's is kept"
@@ -253,7 +245,6 @@ test "after any steps, Redo gives the line as it was last drawn in that village"
   // There's something to redo at the start, and both villages are redone at the end.
   opening: List<Step> = [:press(:down), :press(:right), :press(:backspace)]
   for step in opening + steps + [:redo, :change_village, :redo] {
-    corners = corner_count(tab)
     match step {
       :press(key) => tab.press(key.name)
       :tap_baker => tab.press_in("the Baker", "enter")
@@ -269,13 +260,14 @@ test "after any steps, Redo gives the line as it was last drawn in that village"
       }
     }
 
+    shown = line(tab)
     edit expected = villages[here]
     if step is :press(_) | :tap_baker {
-      expected.shown = line(tab)
-      if corner_count(tab) > corners { expected.last_drawn = line(tab) }
+      if shown.size > expected.shown.size { expected.last_drawn = shown }
+      expected.shown = shown
     }
 
-    expect line(tab) == expected.shown
+    expect shown == expected.shown
     expect tab.is_disabled("Redo") == (expected.shown == expected.last_drawn)
   }
 }

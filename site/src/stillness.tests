@@ -2,8 +2,8 @@
 import random
 import test_tabs { BoundingBox, BrowserTab, css, wait }
 import ./helpers {
-  FakeSpeaker, corner_count, desktop, has_tick, key_for, last_tale_stories, open_last_tale,
-  open_page, prompt, rumor, steer, tally,
+  FakeSpeaker, desktop, has_tick, key_for, lane_count, last_tale_stories, open_last_tale, open_page,
+  prompt, rumor, steer, tally,
 }
 import ./prompts { spot_name }
 import ./speaker { Speaker }
@@ -11,8 +11,6 @@ import ./tales
 import ./wording { sentence }
 
 with test_tabs, Speaker = FakeSpeaker {}
-
-fn lane_count(tab: BrowserTab) -> Int { corner_count(tab) - 1 }
 
 fn scroll_down(tab: BrowserTab, pixels: F64) {
   tab.scroll_by(css(".map"), 0.0, pixels)
