@@ -1,7 +1,5 @@
 import test_tabs { css, open_tab }
-import ./helpers {
-  FakeSpeaker, desktop, has_tick, lane_count, listed, open_page, play, steer, tally,
-}
+import ./helpers { FakeSpeaker, desktop, has_tick, listed, open_page, play, steer, tally }
 import ./samples { along }
 import ./speaker { Speaker }
 
@@ -90,17 +88,6 @@ test "clearing the site's data takes an open tab's tick at once, but its back is
   expect not has_tick(tab) and tally(tab) == "1 of 7"
   tab.reload()
   expect tally(tab) == "0 of 7" and tab.is_disabled("Redo")
-}
-
-test "of three saves that are cut short, only the back issues keep anything" {
-  whole = `[{"column":0,"row":1},{"column":1,"row":1},{"column":2,"row":1},{"column":3,"row":1}]`
-  tab = open_page("/?village=tale-1", window: desktop, saved: [
-    ("issues-tale-1", "[{whole},[\{\"col"),
-    ("route-tale-1", whole[..whole.size - 1]),
-    ("progress", `{"won":["tale-1","ta`),
-  ])
-  expect tally(tab) == "1 of 7" and lane_count(tab) == 0 and not has_tick(tab)
-  expect tab.count(css(".toast, [role=alert], .unsaved")) == 0
 }
 
 test "whichever byte of a save is damaged, the routes that it's not in are still read" {

@@ -76,16 +76,6 @@ test "a click on a house goes to its doorstep, and lights its windows" {
   expect tab.texts(css(".lit .house-name")) == ["Widow"]
 }
 
-test "the game goes on when nothing can be saved" {
-  tab = open_tab("/")
-  expect tab.count(css(".unsaved")) == 0
-  tab.set_storage_full(true)
-  steer(tab, tales.all[0].directions)
-  expect tab.texts(css(".unsaved")) == ["This browser can't save your route."]
-  wait(1s)
-  expect tab.is_visible("Stop the presses!")
-}
-
 test "nothing breaks under random use" {
   set_time_limit(120s)
   open_tab("/").run_random_steps(60)

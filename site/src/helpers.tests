@@ -109,6 +109,9 @@ pub fn has_tick(tab: BrowserTab) -> Bool {
   is_drawn
 }
 
+// The numbers of the tales that are ticked, as in "1 3".
+pub fn ticked_tales(tab: BrowserTab) -> Text { tab.texts(css("nav .won")).join(" ") }
+
 // The line on the map, as in "A2 A1 B1". A screen reader is told of it by which corners' buttons
 // are pressed, so those have to agree.
 pub fn line(tab: BrowserTab) -> Text {

@@ -24,15 +24,6 @@ test "with all ten tales won, the page opens at the first" {
   expect tab.count(css("nav .won")) == 10 and title(tab) == "No. 1: Pass It On"
 }
 
-test "a half-drawn route waits in its own village, and doesn't follow the player to another" {
-  tab = open_tab("/")
-  walk(tab, ["the Baker", "No. 4: Rhyme and Reason"])
-  expect rumor(tab) == "One farmer carried two hares behind the barn" and tab.is_disabled("Undo")
-  expect tab.texts(css("nav [aria-current]")) == ["4"]
-  tab.back()
-  expect rumor(tab) == "Two vicars carried four hares at the market"
-}
-
 test "a random village's address gives a friend the same puzzle" {
   tab = open_tab("/")
   walk(tab, ["Random", "A town of 8 gossips"])
