@@ -58,5 +58,5 @@ main button:not(.plain, .ghost, .primary) { background: var(--sheet); }
 /* The comic is printed by itself, without the game or the back issues behind it. */
 @media print {
   html, body { background: white; }
-  .page:has(.finale) .top, .game:has(.finale) > :is(section, .back-issues) { display: none; }
+  .page:has(.comic) .top, .game:has(.comic) > :is(section, .back-issues) { display: none; }
 }

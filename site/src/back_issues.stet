@@ -2,8 +2,8 @@
 import widgets/dialog
 import ./archive { Issue }
 import ./challenge { Challenge }
+import ./comic { Comic }
 import ./filing { cabinet }
-import ./finale { Reprint }
 import ./gazette { PrintedPage }
 import ./route { retrace }
 
@@ -35,7 +35,13 @@ pub view BackIssues(challenge: Challenge, files: cabinet, on.close) {
 
   // The list stays open underneath, so that it keeps its place and its focus.
   if @chosen is some(issue) {
-    route = retrace(challenge.puzzle.village(), issue.spots)
-    <Reprint challenge={challenge} route={route} on.close={@chosen = none}/>
+    <Comic
+      challenge={challenge}
+      route={retrace(challenge.puzzle.village(), issue.spots)}
+      label="Back issue"
+      heading="From the back issues"
+      way_out="Back to the list"
+      on.close={@chosen = none}
+    />
   }
 }

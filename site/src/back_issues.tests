@@ -8,7 +8,7 @@ import ./wording { sentence }
 
 with test_tabs, Speaker = FakeSpeaker {}
 
-fn speakers(tab: BrowserTab) -> List<Text> { tab.texts(css(".finale .speaker b")) }
+fn speakers(tab: BrowserTab) -> List<Text> { tab.texts(css(".comic .speaker b")) }
 
 test "a village has no back issues at first, and gives none away" {
   tab = open_tab("/")
@@ -51,13 +51,13 @@ test "a front page opens the comic of its shortest route, and the keys leave the
   expect tab.is_focused(front_page(1))
   tab.press("enter")
   expect speakers(tab) == ["The dull fact", "1. The Baker", "2. The Widow", "3. The Twins"]
-  expect tab.texts(css(".finale .stamp")) == ["Scoop!"] and tab.is_focused("Back to the list")
+  expect tab.texts(css(".comic .stamp")) == ["Scoop!"] and tab.is_focused("Back to the list")
   for key in ["enter", "tab", "enter"] { tab.press(key) }
   expect speakers(tab) == ["The dull fact", "1. The Twins"]
-  expect tab.texts(css(".finale header p"))
+  expect tab.texts(css(".comic header p"))
     == ["No. 1: Pass It On. It took 1 doorstep, and nobody thinks they lied."]
-  expect tab.texts(css(".finale .headline")) == ["One vicar carried two geese at the market"]
-  expect tab.texts(css(".finale .stamp")) == ["Misprint"]
+  expect tab.texts(css(".comic .headline")) == ["One vicar carried two geese at the market"]
+  expect tab.texts(css(".comic .stamp")) == ["Misprint"]
 
   // First in the comic, and then in the list.
   for next_focus in [front_page(2), "Back issues (2 of 7)"] {
@@ -82,7 +82,7 @@ test "reading a back issue changes neither the line, nor Redo, nor a hint" {
   for key in ["backspace", "h"] { tab.press(key) }
   before = (line(tab), prompt(tab), tab.attribute(css(".hint-lane"), "d"))
   read_issue(tab, 1)
-  for (heading, way_out) in [(".finale h2", "Back to the list"), (".back-issues h2", "Close")] {
+  for (heading, way_out) in [(".comic h2", "Back to the list"), (".back-issues h2", "Close")] {
     tab.click(css(heading))
     for key in ["left", "backspace", "r", "h"] { tab.press(key) }
     tab.click(way_out)
@@ -110,15 +110,15 @@ test "the dull fact is filed, and can be printed but not dared" {
   expect tally(tab) == "1 of 8"
   expect listed(tab) == ["Misprint One mayor carried two snails at the market"]
   read_issue(tab, 1)
-  expect speakers(tab) == ["The dull fact"] and tab.count(css(".finale .front-page")) == 1
-  expect tab.texts(css(".finale footer > *")) == ["Back to the list", "Print"]
+  expect speakers(tab) == ["The dull fact"] and tab.count(css(".comic .front-page")) == 1
+  expect tab.texts(css(".comic footer > *")) == ["Back to the list", "Print"]
 }
 
 test "the comic of a route that passes nobody says that every word is true" {
   tab = open_page("/?village=hamlet-3", window: desktop)
   steer(tab, "eeen")
   read_issue(tab, 1)
-  expect tab.texts(css(".finale header p"))
+  expect tab.texts(css(".comic header p"))
     == ["The hamlet of Upper Earshot. It passed nobody's door, so every word is true."]
 }
 
@@ -164,7 +164,7 @@ test "on a phone, the last of 189 front pages can be reached, read and dared" {
   // which shortens the list for a moment and scrolls it back.
   tab.tap(front_page(189))
   expect_to_fit_phone(tab)
-  expect tab.texts(css(".finale .headline")) == [headline]
+  expect tab.texts(css(".comic .headline")) == [headline]
   tab.tap("Dare a friend")
   query = tab.copied()?.cut_last('?').1 else panic("no link was copied")
   tab.visit("/?{query}")

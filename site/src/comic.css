@@ -1,66 +1,45 @@
-.strip { display: flex; flex-wrap: wrap; justify-content: center; gap: 16px; }
-.strip > :global(*) { flex: 0 1 var(--panel-width, 232px); }
+.comic {
+  width: fit-content;
+  max-width: calc(100vw - 20px);
+  max-height: calc(100dvh - 20px);
+  padding: 16px 20px 0;
+  overflow-x: hidden;
+}
 
-.panel {
+header { display: block; margin: 0; text-align: center; }
+h2 { margin: 0; font-size: 36px; }
+header p { margin: 2px 0 0; font: 16px/1.3 var(--font-heading); }
+header .cheer { color: var(--green); font-weight: bold; }
+
+.pages {
+  --speech-size: 15px;
+  width: calc(var(--per-row) * 246px);
+  max-width: 100%;
+  margin: 14px auto 18px;
+}
+
+.pages :global(.front-page) { animation: spin-in 0.8s ease-out; }
+
+footer {
+  position: sticky;
+  bottom: 0;
   display: flex;
-  flex-direction: column;
-  margin: 0;
-  overflow: hidden;
-  border: 2.5px solid var(--ink);
-  border-radius: 4px;
-  background: #fdf3cf;
-  box-shadow: 4px 5px 0 var(--shade);
-  break-inside: avoid;
-  animation: deal 0.3s ease-out;
+  flex-flow: row wrap;
+  justify-content: center;
+  gap: 10px;
+  margin: 0 -20px;
+  padding: 10px 10px 14px;
+  background: var(--paper);
 }
 
-figcaption {
-  display: grid;
-  flex: 1;
-  grid-template: auto 1fr / 44px 1fr;
-  align-items: center;
-  gap: 9px 8px;
-  margin: 0;
-  padding: 8px 8px 0;
-  color: var(--ink);
+@keyframes spin-in { from { scale: 0; rotate: -720deg; } }
+
+@media screen and (min-width: 1100px) {
+  .pages { --panel-width: calc(100% / var(--per-row) - 16px); }
 }
 
-.speaker { margin: 0; font: 14px/1.2 var(--font-heading); }
-.speaker b { display: block; font: bold 11px/1.5 var(--font-sans); text-transform: uppercase; }
-
-.speech {
-  position: relative;
-  grid-column: 1 / -1;
-  align-self: stretch;
-  align-content: center;
-  margin: 0 0 -8px;
-  padding: 7px 10px;
-  border: 2px solid var(--ink);
-  border-radius: 16px;
-  background: white;
-  font: bold var(--speech-size, 16px)/1.25 var(--font-heading);
-  text-align: center;
-  text-wrap: balance;
-}
-
-/* The bubble's tail points up at the speaker. */
-.speech::before {
-  content: "";
-  position: absolute;
-  top: -8px;
-  left: 16px;
-  width: 12px;
-  height: 12px;
-  border: solid var(--ink);
-  border-width: 2px 0 0 2px;
-  background: white;
-  rotate: 45deg;
-}
-
-.speech mark { padding: 0 2px; border-radius: 4px; background: var(--highlight); color: inherit; }
-
-@keyframes deal { from { scale: 0.92; rotate: -2deg; } }
-
-@media screen and (max-width: 540px) {
-  .strip { --panel-width: 340px; }
+@media print {
+  .comic { width: auto; max-width: none; max-height: none; overflow: visible; border: none; background: none; }
+  .pages { --panel-width: 30%; width: auto; print-color-adjust: exact; }
+  footer { display: none; }
 }

@@ -1,71 +1,75 @@
-// The rumor's journey as a comic strip: a panel for the fact, and one for each doorstep.
-import ./art/buildings { Well }
-import ./art/portraits { Portrait }
-import ./art/scene { Scene }
-import ./puzzle { Retelling }
+// A whole journey as a comic, to read, print or pass on.
+import browser
+import icons { Icon }
+import widgets/dialog
+import widgets/toasts
+import ./challenge { Challenge }
+import ./gazette { PrintedPage }
+import ./puzzle { journey, rumor }
+import ./route { Route }
 import ./story { Story }
-import ./villagers { Villager }
-import ./wording { phrases }
+import ./strip { Strip }
+import ./wording { sentence }
 
-table catchphrase(villager: Villager) -> Str {
-  :baker      => "It's risen nicely."
-  :widow      => "Other way round, dear."
-  :twins      => "Bigger! No, BIGGER!"
-  :postman    => "And one more for you."
-  :poet       => "It scans better thus."
-  :hatter     => "Properly dressed, too."
-  :hermit     => "Eh? They did WHAT?"
-  :matchmaker => "There's more to it…"
-  :butler     => "Persons of quality, sir."
-  :landlady   => "Drink was involved."
-  :teacher    => "Check your figures."
-  :sailor     => "Saw it off the bow!"
-  :stargazer  => "Look higher!"
+// `cheer` goes under the heading, and `children` after the other buttons.
+pub view Comic(
+  challenge: Challenge,
+  route: Route,
+  label: Str,
+  heading: Str,
+  way_out: Str,
+  cheer: Str? = none,
+  on.close,
+  children: view(),
+) {
+  puzzle = challenge.puzzle
+  retellings = journey(puzzle.fact, route)
+  story = rumor(puzzle.fact, route)
+
+  // The fact and the front page have panels too. A long strip is split into two even rows.
+  panels = retellings.size + 2
+  per_row = if panels <= 5 { panels } else { panels.ceil_div(2) }
+
+  <dialog.Dialog class="comic" aria-label={label} on.close={on.close()}>
+    <header>
+      <h2>{heading}</h2>
+      <p>"{challenge.title()}. {summary(retellings.size)}"</p>
+      if cheer is some(words) { <p class="cheer">{words}</p> }
+    </header>
+    <div class="pages" style.--per-row={per_row}>
+      <Strip fact={puzzle.fact} retellings={retellings}>
+        <PrintedPage story={story} wanted={puzzle.headline}/>
+      </Strip>
+    </div>
+    <footer>
+      <button on.click={on.close()}>{way_out}</button>
+      <button on.click={Window.print()}><Icon name={icons.printer}/>"Print"</button>
+      if challenge.link_for(story) is some(address) {
+        <button on.click={await copy_dare(puzzle.fact, story, address)}>
+          <Icon name={icons.link}/>"Dare a friend"
+        </button>
+      }
+      children()
+    </footer>
+  </dialog.Dialog>
 }
 
-pub view Strip(fact: Story, retellings: [Retelling], children: view()) {
-  <div class="strip">
-    <FactPanel fact={fact}/>
-    for i, retelling in retellings key i {
-      <RetellingPanel retelling={retelling} number={i + 1}/>
-    }
-    children()
-  </div>
+fn summary(doorsteps: Int) -> Text {
+  if doorsteps == 0 { return "It passed nobody's door, so every word is true." }
+  "It took {doorsteps.with_noun("doorstep", "doorsteps")}, and nobody thinks they lied."
 }
 
-pub view FactPanel(fact: Story) {
-  <figure class="panel">
-    <figcaption>
-      <svg class="portrait ink" viewBox="-54 -58 108 112" aria-hidden="true"><Well/></svg>
-      <p class="speaker"><b>"The dull fact"</b> " " <i>"Overheard at the well."</i></p>
-      <p class="speech"><Sentence story={fact} compared={fact}/></p>
-    </figcaption>
-    <Scene story={fact}/>
-  </figure>
-}
-
-pub view RetellingPanel(retelling: Retelling, number: Int) {
-  teller = retelling.teller
-  remark = if retelling.told == retelling.heard {
-    "Quite so. Nothing to add."
+// The dare gives away the two ends of the story, but not the route.
+fn copy_dare(fact: Story, headline: Story, address: Href) {
+  link = "{window.origin}{address}"
+  dare = """
+    It left the well as “{sentence(fact)}.”
+    It arrived as “{sentence(headline)}.”
+    Can you work out how? {link}
+    """
+  if await Clipboard.write(dare) {
+    toasts.show("Copied, with a link. Pass it on!", kind: :success)
   } else {
-    catchphrase(teller)
-  }
-
-  <figure class="panel">
-    <figcaption>
-      <Portrait villager={teller}/>
-      <p class="speaker"><b>"{number}. The {teller.title}"</b> " " <i>"“{remark}”"</i></p>
-      <p class="speech"><Sentence story={retelling.told} compared={retelling.heard}/></p>
-    </figcaption>
-    <Scene story={retelling.told}/>
-  </figure>
-}
-
-// The words that differ from the other story's are marked.
-pub view Sentence(story: Story, compared: Story) {
-  for i, phrase in phrases(story, compared) key i {
-    if i > 0 { " " }
-    if phrase.differs { <mark>{phrase.text}</mark> } else { {phrase.text} }
+    toasts.show("This browser wouldn't copy it. The link is {link}", kind: :error, duration: 0s)
   }
 }

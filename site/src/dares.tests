@@ -157,7 +157,7 @@ test "a dare's comic doesn't announce that all the tales are won" {
   steer(tab, "eeswwseee")
   wait(1s)
   expect tab.is_visible("Stop the presses!") and tab.count(css("nav .won")) == 10
-  expect tab.count(css(".all-told")) == 0
+  expect tab.count(css(".cheer")) == 0
 }
 
 test "a garbled dare says so, and gives the village's own puzzle" {

@@ -1,7 +1,7 @@
 import test_tabs { BrowserTab, css, open_tab, wait }
 import ./generator { Scale }
 import ./helpers {
-  FakeSpeaker, desktop, expect_random_village, follow_hint, open_page, prompt, steer, title,
+  FakeSpeaker, desktop, expect_random_village, follow_hint, open_page, prompt, rumor, steer, title,
   tune_lengths, walk,
 }
 import ./prompts { spot_name }
@@ -29,7 +29,7 @@ test "a win shows the comic of the player's own route, and leads on to the next 
   expect tab.has_text(css("dialog header"), "It took 3 doorsteps")
   tab.click("Next tale")
   expect tab.count(css("dialog")) == 0
-  expect helpers.rumor(tab) == "Six hogs watched one farmer behind the barn"
+  expect rumor(tab) == "Six hogs watched one farmer behind the barn"
   expect tab.texts(css("nav .won")) == ["1"]
 }
 

@@ -7,7 +7,7 @@ import ./back_issues { BackIssues }
 import ./cast { Cast }
 import ./challenge { Challenge }
 import ./chart { Chart }
-import ./comic { FactPanel, RetellingPanel, Strip }
+import ./strip { FactPanel, RetellingPanel, Strip }
 import ./filing { cabinet }
 import ./finale { Finale }
 import ./gazette { FrontPage }

@@ -12,7 +12,7 @@ test "all ten tales can be played through, one after another" {
     wait(1s)
     expect tab.texts(css("dialog .speech")).last() == tab.texts(css(".wanted .headline")).first()
     expect tab.count(css("nav .won")) == i + 1
-    expect tab.count(css(".all-told")) == (if i == 9 { 1 } else { 0 })
+    expect tab.count(css(".cheer")) == (if i == 9 { 1 } else { 0 })
     tab.click(if i == 9 { "Another village" } else { "Next tale" })
   }
 

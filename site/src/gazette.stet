@@ -1,6 +1,6 @@
 // A front page of the village's newspaper.
 import ./art/scene { Scene }
-import ./comic { Sentence }
+import ./strip { Sentence }
 import ./story { Story }
 
 // The headline's words are red where they differ from `compared`.
