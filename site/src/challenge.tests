@@ -60,7 +60,7 @@ test "so does every story of a daily or a random village" {
 test "the dares' links are as they were" {
   set_time_limit(120s)
   var links = List<Text>()
-  for edition in every_tale() + List.filled_by(30, seed => Edition.made_up(:town, seed)) {
+  for edition in every_tale() + List.filled_by(30, seed => Edition.random(:town, seed)) {
     own = Challenge(edition)
     for story, _ in every_story(own.puzzle) { links.push(link_text(own, story)) }
   }

@@ -9,19 +9,19 @@ import ./tales
 pub const tale_count = 10
 
 pub type TaleNumber = Int where 1 <= it <= tale_count
-pub type Edition = tale(TaleNumber) | daily(Date) | made_up(scale: Scale, seed: Int)
+pub type Edition = tale(TaleNumber) | daily(Date) | random(scale: Scale, seed: Int)
 
 pub fn every_tale() -> List<Edition> { List.filled_by(tale_count, i => Edition.tale(i + 1)) }
 
 // Draws seeds until one gives a village where the order matters. The choosing is done here and not
 // in the generator, so that every link still gives the puzzle that it always gave.
 pub fn random_edition(scale: Scale, luck: Int) -> Edition {
-  claim result is :made_up(size, _) and size == scale
+  claim result is :random(size, _) and size == scale
   claim order_matters(result.puzzle())
 
   var rng = random.new(luck)
   loop {
-    edition = Edition.made_up(scale, rng.below(1_000_000))
+    edition = Edition.random(scale, rng.below(1_000_000))
     if has_order_trap(edition.puzzle()) { return edition }
   }
 }
@@ -30,7 +30,7 @@ pub fn Edition.puzzle(self) -> Puzzle {
   match self {
     :tale(number) => tales.all[number - 1].puzzle()
     :daily(date) => generate(:village, date.year * 10_000 + Int(date.month) * 100 + date.day)
-    :made_up(scale, seed) => generate(scale, seed)
+    :random(scale, seed) => generate(scale, seed)
   }
 }
 
@@ -38,7 +38,7 @@ pub fn Edition.title(self) -> Text {
   match self {
     :tale(number) => "No. {number}: {tales.all[number - 1].title}"
     :daily(date) => "The Daily Rumor, {date}"
-    :made_up(scale, seed) => "The {scale.name} of {place_name(seed)}"
+    :random(scale, seed) => "The {scale.name} of {place_name(seed)}"
   }
 }
 
@@ -52,7 +52,7 @@ pub fn Edition.id(self) -> Text {
   match self {
     :tale(number) => "tale-{number}"
     :daily(date) => "daily-{date}"
-    :made_up(scale, seed) => "{scale.name}-{seed}"
+    :random(scale, seed) => "{scale.name}-{seed}"
   }
 }
 
@@ -63,6 +63,6 @@ pub fn Edition.from_id(id: Str) -> Edition? {
   match kind {
     "tale" => Edition.tale(try TaleNumber.of(try rest.to_int()))
     "daily" => Edition.daily(try Date.parse(rest))
-    else => Edition.made_up(try Scale.from_name(kind), try rest.to_int())
+    else => Edition.random(try Scale.from_name(kind), try rest.to_int())
   }
 }

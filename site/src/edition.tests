@@ -35,7 +35,7 @@ test "any day that a link can name has a village" {
 pub fn expect_order_matters(edition: Edition, scale: Scale) {
   (gossips, fewest) = promised(scale)
   puzzle = edition.puzzle()
-  expect edition is :made_up(size, _) and size == scale
+  expect edition is :random(size, _) and size == scale
   expect puzzle.village().doorsteps.size == gossips
 
   visits = winning_lines(puzzle).map(line => doors_passed(puzzle, line).size)

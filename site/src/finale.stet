@@ -2,9 +2,9 @@
 import ./challenge { Challenge }
 import ./comic { Comic }
 import ./edition { Edition, tale_count }
-import ./masthead { visit_made_up }
 import ./progress
 import ./route { Route }
+import ./visits { visit_random }
 
 const all_told = "You've won all ten tales! There's a new village every day."
 
@@ -27,8 +27,8 @@ pub view Finale(challenge: Challenge, route: Route, on.close) {
     } else if next_tale(edition) is some(tale) {
       <a class="button primary" href={tale.link()} autofocus>"Next tale"</a>
     } else {
-      scale = if edition is :made_up(same, _) { same } else { :village }
-      <button class="primary" autofocus on.click={visit_made_up(scale)}>"Another village"</button>
+      scale = if edition is :random(same, _) { same } else { :village }
+      <button class="primary" autofocus on.click={visit_random(scale)}>"Another village"</button>
     }
   </Comic>
 }

@@ -102,7 +102,7 @@ test "the keys can't change the route behind a winning comic" {
   expect tab.texts(css(".journey .stamp")) == ["Scoop!"]
 }
 
-test "a made-up village can be won, and its dare leads a friend to the same puzzle" {
+test "a random or a daily village can be won, and its dare leads a friend to the same puzzle" {
   (id, next_scale) = each(("hamlet-0", "hamlet"), ("daily-2027-01-08", "village"))
   solution = edition_named(id).puzzle().solution
   tab = open_tab("/?village={id}")

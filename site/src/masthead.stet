@@ -1,11 +1,11 @@
 // The top of the page, where a village is chosen.
 import icons { Icon }
 import locale
-import router
 import widgets/menus
-import ./edition { Edition, every_tale, random_edition }
+import ./edition { Edition, every_tale }
 import ./generator { Scale }
 import ./progress
+import ./visits { visit_daily, visit_random }
 
 pub view Masthead(current: Edition?) {
   var today = locale.local_date(Clock.now())
@@ -48,20 +48,11 @@ pub view Masthead(current: Edition?) {
       <menus.Menu class="ghost">
         view label() { <Icon name={icons.dices}/>"Random" }
         for scale in Scale.all {
-          <menus.MenuItem on.click={visit_made_up(scale)}>
+          <menus.MenuItem on.click={visit_random(scale)}>
             "A {scale.name} of {scale.houses} gossips"
           </menus.MenuItem>
         }
       </menus.Menu>
     </div>
   </header>
-}
-
-fn visit_daily() {
-  today = locale.local_date(Clock.now()) else panic("the browser doesn't know its own time zone")
-  router.push(Edition.daily(today).link())
-}
-
-pub fn visit_made_up(scale: Scale) {
-  router.push(random_edition(scale, Random.below(Int.max_value())).link())
 }

@@ -194,7 +194,7 @@ fn open_seeded_tab(address: Str, browser: Str) -> BrowserTab {
 // The names repeat every 56 seeds. A doorstep's mutter would use up random numbers, so this finds a
 // village whose first lane can lead to a plain corner, and names that corner.
 fn find_namesake(scale: Scale, seed: Int) -> (Edition, Text) {
-  namesake = Edition.made_up(scale, seed + 56)
+  namesake = Edition.random(scale, seed + 56)
   village = namesake.puzzle().village()
   quiet = village.neighbors(village.well).first_where(spot => village.is_plain_corner(spot))
   corner = quiet else return find_namesake(scale, seed + 56)
