@@ -26,30 +26,25 @@ view Crib(villager: Villager, story: Story) {
     :twins => <Chains chains={[animal_ladder()]} link="→" story={story}/>
     :butler => <Chains chains={[Rank.all.map(it => "{it.name}")]} link="→" story={story}/>
     :matchmaker => <Chains chains={[Deed.all.map(it => "{it.name}")]} link="→" story={story}/>
-    :poet => <Chains chains={rhyming_pairs()} link="⇄" story={story}/>
-    :hermit => <Chains chains={misheard_pairs()} link="⇄" story={story}/>
+    :poet => <Chains chains={rhyming_pairs} link="⇄" story={story}/>
+    :hermit => <Chains chains={misheard_pairs} link="⇄" story={story}/>
     else => {}
   }
 }
 
 fn animal_ladder() -> List<Text> { Species.all.map(it => "{it.name}") + ["mega-whale"] }
 
-fn rhyming_pairs() -> List<List<Text>> {
-  var pairs = List<List<Text>>()
-  for species in Species.all {
-    if Int(species) < Int(rhyme(species)) { pairs.push([species.name, rhyme(species).name]) }
+const rhyming_pairs = pairs(Species.all, rhyme, species => species.name)
+const misheard_pairs = pairs(Deed.all, misheard, deed => deed.name)
+
+// Each swap works both ways, so it's listed once, under the word that comes first.
+fn pairs<T>(words: [T], partner: fn(T) -> T, name: fn(T) -> Text) -> List<List<Text>> {
+  var found = List<List<Text>>()
+  for word in words {
+    if not found.any(pair => pair.has(name(word))) { found.push([name(word), name(partner(word))]) }
   }
 
-  pairs
-}
-
-fn misheard_pairs() -> List<List<Text>> {
-  var pairs = List<List<Text>>()
-  for deed in Deed.all {
-    if Int(deed) < Int(misheard(deed)) { pairs.push([deed.name, misheard(deed).name]) }
-  }
-
-  pairs
+  found
 }
 
 // The words that are in the story now stand out.
