@@ -7,9 +7,9 @@ import ./edition { Edition }
 import ./filing
 import ./game { Game }
 import ./masthead { Masthead }
-import ./progress
 import ./sound
 import ./speaker { Speaker, WebAudio }
+import ./wins
 
 with Speaker = WebAudio {}
 
@@ -17,7 +17,7 @@ with Speaker = WebAudio {}
 claim never uses Speaker.play except [sound.play]
 
 // This is fixed as the page loads, so that a win doesn't whisk the player off to the next tale.
-var opening_tale = progress.first_unwon_tale() else Edition.tale(1)
+var opening_tale = wins.first_unwon_tale() else Edition.tale(1)
 
 live linked = Edition.from_id(router.query("village") else @opening_tale.id())
 live current = @linked else @opening_tale

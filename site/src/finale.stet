@@ -2,16 +2,16 @@
 import ./challenge { Challenge }
 import ./comic { Comic }
 import ./edition { Edition, tale_count }
-import ./progress
 import ./route { Route }
 import ./visits { visit_random }
+import ./wins
 
 const all_told = "You've won all ten tales! There's a new village every day."
 
 pub view Finale(challenge: Challenge, route: Route, on.close) {
   edition = challenge.edition
   is_tale = edition is :tale(_) and not challenge.is_dare()
-  is_all_told = is_tale and progress.first_unwon_tale() is none
+  is_all_told = is_tale and wins.first_unwon_tale() is none
 
   <Comic
     challenge={challenge}
@@ -35,5 +35,5 @@ pub view Finale(challenge: Challenge, route: Route, on.close) {
 
 fn next_tale(edition: Edition) -> Edition? {
   :tale(number) = edition else return none
-  if number < tale_count { Edition.tale(number + 1) } else { progress.first_unwon_tale() }
+  if number < tale_count { Edition.tale(number + 1) } else { wins.first_unwon_tale() }
 }

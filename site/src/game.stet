@@ -14,7 +14,6 @@ import ./gazette { FrontPage }
 import ./keys
 import ./map { Drag, VillageMap }
 import ./moves { NoClearWay }
-import ./progress
 import ./prompts
 import ./puzzle { Puzzle, Retelling, journey, rumor }
 import ./route { Refusal, Route }
@@ -24,6 +23,7 @@ import ./story { Story }
 import ./tools { Tools }
 import ./trail { Trail, readable_corners }
 import ./village { Spot }
+import ./wins
 
 const phone_width = 600
 
@@ -81,7 +81,7 @@ pub view Game(challenge: Challenge, files: cabinet, children: view()) {
 
     // A drag that only brushes the last door hasn't won yet.
     await until @drag is none
-    progress.record_win(challenge)
+    wins.record_win(challenge)
 
     // A win that was put back isn't news.
     if @is_restored { return }
@@ -235,8 +235,8 @@ pub view Game(challenge: Challenge, files: cabinet, children: view()) {
 }
 
 view VillageTitle(challenge: Challenge) {
-  is_won = progress.has_met(challenge)
-  label = progress.spoken_name(challenge.title(), is_won)
+  is_won = wins.has_won_challenge(challenge)
+  label = wins.spoken_name(challenge.title(), is_won)
 
   // This takes the focus from the link that led here, so that the arrow keys work at once.
   <h2 tabindex="-1" autofocus class.won={is_won} aria-label={label}>{challenge.title()}</h2>

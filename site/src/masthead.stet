@@ -4,13 +4,13 @@ import locale
 import widgets/menus
 import ./edition { Edition, every_tale }
 import ./generator { Scale }
-import ./progress
 import ./visits { visit_daily, visit_random }
+import ./wins
 
 pub view Masthead(current: Edition?) {
   var today = locale.local_date(Clock.now())
 
-  live has_won_today = @today is some(date) and progress.has_won(Edition.daily(date))
+  live has_won_today = @today is some(date) and wins.has_won_village(Edition.daily(date))
 
   // One long sleep until midnight would miss a closed laptop, or a change of clock or time zone.
   task follow_date {
@@ -24,11 +24,11 @@ pub view Masthead(current: Edition?) {
     <h1>"By the Time " <em>"It Arrives"</em></h1>
     <nav aria-label="Tales">
       for i, tale in every_tale() key i {
-        is_won = progress.has_won(tale)
+        is_won = wins.has_won_village(tale)
         <a
           href={tale.link()}
           class.won={is_won}
-          aria-label={progress.spoken_name(tale.title(), is_won)}
+          aria-label={wins.spoken_name(tale.title(), is_won)}
           aria-current={if tale == current { "page" }}
           data-tip={tale.title()}
         >
@@ -40,7 +40,7 @@ pub view Masthead(current: Edition?) {
       <button
         class="ghost daily"
         class.won={@has_won_today}
-        aria-label={progress.spoken_name("Daily", @has_won_today)}
+        aria-label={wins.spoken_name("Daily", @has_won_today)}
         on.click={visit_daily()}
       >
         <Icon name={icons.calendar}/>"Daily"

@@ -1,5 +1,4 @@
 // A win earns a tick, and is saved, or else the player is told that it wasn't.
-import json
 import random
 import test_tabs { BrowserTab, css, open_blank_tab, open_tab, wait }
 import ./helpers { FakeSpeaker, has_tick, open_page, steer, ticked_tales, title }
@@ -150,7 +149,7 @@ test "whatever two tabs do, each win is saved or warned of, and none is lost"
   set_time_limit(120s)
   var luck = random.new(each(0..16))
   tabs = [open_fresh(), open_fresh()]
-  var saved = Set<Text>(), unsaved = [Set<Text>(), Set<Text>()], is_full = false
+  var stored = Set<Text>(), waiting = [Set<Text>(), Set<Text>()], is_full = false
   for _ in 0..14 {
     (here, tale) = (luck.below(2), 1 + luck.below(4))
     tab = tabs[here]
@@ -160,14 +159,14 @@ test "whatever two tabs do, each win is saved or warned of, and none is lost"
     match step {
       :win_tale => {
         win(tab, tale)
-        unsaved[here].add("tale-{tale}")
+        waiting[here].add("tale-{tale}")
       }
       :win_dare => {
         tab.visit("/?village=tale-3&dare={dare_words}")
         steer(tab, "eeswsee")
         tab.press("r")
         expect has_tick(tab)
-        unsaved[here] = Set.of([Text("dare-tale-3/{dare_words}")])
+        waiting[here] = Set.of([Text("dare-tale-3/{dare_words}")])
       }
       :fill_or_make_room => {
         is_full = not is_full
@@ -175,19 +174,19 @@ test "whatever two tabs do, each win is saved or warned of, and none is lost"
       }
       :reload => {
         tab.reload()
-        unsaved[here] = Set()
+        waiting[here] = Set()
       }
     }
 
     is_win = step is :win_tale | :win_dare
     if is_win and not is_full {
-      for id in unsaved[here] { saved.add(id) }
+      for id in waiting[here] { stored.add(id) }
     }
 
-    expect take_warning(tab) == (is_win and unsaved[here].any(id => not saved.has(id)))
-    expect stored_wins(tab) == saved.keys().sorted()
+    expect take_warning(tab) == (is_win and waiting[here].any(id => not stored.has(id)))
+    expect stored_wins(tab) == stored.keys().sorted()
     for i, onlooker in tabs {
-      won = [1, 2, 3, 4].filter(n => saved.has("tale-{n}") or unsaved[i].has("tale-{n}"))
+      won = [1, 2, 3, 4].filter(n => stored.has("tale-{n}") or waiting[i].has("tale-{n}"))
       expect ticked_tales(onlooker) == won.map(n => "{n}").join(" ")
     }
   }
