@@ -4,8 +4,8 @@ import storage
 import ./archive { Archive }
 import ./puzzle { Puzzle }
 import ./route { Route }
+import ./salvage { readable_routes }
 import ./search { story_count }
-import ./village { Spot }
 
 // Only the routes are saved, and they're walked again to find their stories. This isn't a slot,
 // since one that has failed to save stops taking in what other tabs find.
@@ -49,11 +49,4 @@ pub helper cabinet(village_id: Str, puzzle: Puzzle) {
     @saved = text
     @archive.file_all(readable_routes(text))
   }
-}
-
-// Each route in the saved JSON is read by itself, so that damage to one spares the rest.
-fn readable_routes(text: Str) -> List<List<Spot>> {
-  text.split(']')
-    .list()
-    .filter_map(piece => { json.try_decode<List<Spot>>("[{try piece.cut_last('[').1}]") })
 }

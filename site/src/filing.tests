@@ -89,18 +89,3 @@ test "clearing the site's data takes an open tab's tick at once, but its back is
   tab.reload()
   expect tally(tab) == "0 of 7" and tab.is_disabled("Redo")
 }
-
-test "whichever byte of a save is damaged, the routes that it's not in are still read" {
-  routes: List<List<Spot>> = [along("eee"), along("seeen"), along("neees")]
-  text = json.encode(routes)
-  for route in routes {
-    own_text = json.encode(route)
-    start = text.find_bytes(own_text) else panic("the route isn't in the save")
-    for at in 0..text.size {
-      if start <= at < start + own_text.size { continue }
-      for damage in ["", "[", "]", "\"", "x"] {
-        expect readable_routes("{text[..at]}{damage}{text[at + 1..]}").has(route)
-      }
-    }
-  }
-}

@@ -7,6 +7,7 @@ import ./back_issues { BackIssues }
 import ./cast { Cast }
 import ./challenge { Challenge }
 import ./chart { Chart }
+import ./salvage { readable_corners }
 import ./strip { FactPanel, RetellingPanel, Strip }
 import ./filing { cabinet }
 import ./finale { Finale }
@@ -21,7 +22,7 @@ import ./search { Hint }
 import ./sound
 import ./story { Story }
 import ./tools { Tools }
-import ./trail { Trail, readable_corners }
+import ./trail { Trail }
 import ./village { Spot }
 import ./wins
 

@@ -43,13 +43,3 @@ pub fn Progress.lacking_in(self, other: Progress) -> Progress {
   listed = Set.of(other.won)
   Progress { won: @won.filter(id => not listed.has(id)) }
 }
-
-data DamagedProgress is Json { won: List<json.RawJson> }
-
-pub fn readable_wins(text: Str) -> Progress {
-  if json.try_decode<Progress>(text) is some(whole) { return whole }
-
-  // Each entry is read by itself, so that damage to one spares the rest.
-  damaged = json.try_decode<DamagedProgress>(text) else return Progress {}
-  Progress { won: damaged.won.filter_map(entry => json.try_decode<Text>(entry.text())) }
-}

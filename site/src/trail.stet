@@ -1,5 +1,4 @@
 // The line on the map, together with the line that Redo would put back.
-import json
 import ./route { Route, is_legal, is_legal_part, is_start_of, retrace }
 import ./village { Spot, Village }
 
@@ -58,14 +57,4 @@ pub fn Trail.redo(edit self) {
   claim is_start_of(old @route.spots, @route.spots)
 
   @route = @last_drawn
-}
-
-// Reads a saved line up to its first unreadable corner. It's none if it isn't a list at all.
-pub fn readable_corners(text: Str) -> List<Spot>? {
-  var corners = List<Spot>()
-  for entry in try json.try_decode<List<json.RawJson>>(text) {
-    corners.push(json.try_decode<Spot>(entry.text()) else break)
-  }
-
-  corners
 }

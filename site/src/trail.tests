@@ -39,29 +39,3 @@ test "a damaged save is redone only as a legal line that goes on from the map's"
   expect goes_on_from(trail.route.spots, before)
   expect every_line(first_village).has(trail.route.spots)
 }
-
-// Values that JSON allows, but that a strict reader of the whole save might refuse.
-pub fn awkward_values() -> List<Text> {
-  [`{"row":0,"row":1}`, "1e999", "9".repeat(30), `["\ud800"]`, "[".repeat(500) + "]".repeat(500)]
-}
-
-test "a saved list is read up to its first entry that isn't a corner, and no further" (
-  before: List<Spot>,
-  stray: json.Sample,
-  after: List<Spot>,
-  pick: u8,
-) {
-  // The drawn value is put in a list, so that it can't happen to be a corner.
-  damages: List<Text> = ["[{stray.tree().json()}]", "null", `{"row":1}`, `{"column":"0","row":1}`]
-  all_damages = damages + awkward_values()
-  entries = before.map(spot => json.encode(spot))
-    + [all_damages[Int(pick) % all_damages.size]]
-    + after.map(spot => json.encode(spot))
-  expect readable_corners("[{entries.join(",")}]") == before
-  expect readable_corners(json.encode(before + after)) == before + after
-}
-
-test "a line that can't be read as a list at all has no corners" {
-  text = each("", "nonsense", "null", `{"column":0,"row":0}`, `[{"column":0,"row":0},{"col`)
-  expect readable_corners(text) is none
-}

@@ -4,7 +4,8 @@ import storage
 import widgets/toasts
 import ./challenge { Challenge }
 import ./edition { Edition, every_tale }
-import ./progress { Progress, readable_wins }
+import ./progress { Progress }
+import ./salvage { readable_wins }
 
 // This isn't a slot, since one that has failed to save stops taking in other tabs' wins. Players'
 // wins are under this name, and the compiler won't notice if it changes.
