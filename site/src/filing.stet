@@ -1,52 +1,40 @@
 // Keeps a village's back issues in the browser.
 import json
-import storage
 import ./archive { Archive }
 import ./puzzle { Puzzle }
 import ./route { Route }
 import ./salvage { readable_routes }
 import ./search { story_count }
+import ./shared_save { shared_save }
 
-// Only the routes are saved, and they're walked again to find their stories. This isn't a slot,
-// since one that has failed to save stops taking in what other tabs find.
+// Only the routes are saved, and they're walked again to find their stories.
 pub helper cabinet(village_id: Str, puzzle: Puzzle) {
-  live storage_key = "issues-{village_id}"
-  live _other_tabs = storage.watch(@storage_key, on.outside_change: hear_other_tab())
-
-  // What the browser held when it was last read or written.
-  var saved = Storage.get(:local, @storage_key) else ""
+  live store = shared_save("issues-{village_id}", on.outside_change: if take_in() { save() })
 
   // This is only ever added to, so neither a failed save nor another tab can take a story away.
-  var archive = Archive(puzzle.fact, puzzle.village(), readable_routes(@saved))
+  // Unlike the ticks, the issues therefore stay in an open tab when the site's data is cleared.
+  var archive = Archive(puzzle.fact, puzzle.village(), readable_routes(@store.text else ""))
 
   pub var has_failed = false
   pub live issues = @archive.issues
   pub live total = story_count(puzzle)
 
   pub fn file(route: Route) {
-    // A tab that was frozen hasn't heard what the others found.
-    take_in_saved()
+    _ = take_in()
     @archive.file(route.spots)
     save()
   }
 
-  // A browser has no lock, so a tab that found something may have saved it over this one's find.
-  fn hear_other_tab() {
+  // Returns whether another tab has found something, and so may have saved over this one's finds.
+  fn take_in() -> Bool {
+    if not @store.read_again() { return false }
     known = copy @archive.issues
-    take_in_saved()
-    if @archive.issues != known { save() }
+    @archive.file_all(readable_routes(@store.text else ""))
+    @archive.issues != known
   }
 
+  // A failure shows under this village's map. A win's is a toast, since wins belong to no one map.
   fn save() {
-    text = json.encode(@archive.issues.map(issue => issue.spots))
-    if text != @saved and Storage.set(:local, @storage_key, text) { @saved = text }
-    @has_failed = text != @saved
-  }
-
-  fn take_in_saved() {
-    text = Storage.get(:local, @storage_key) else ""
-    if text == @saved { return }
-    @saved = text
-    @archive.file_all(readable_routes(text))
+    @has_failed = not @store.write(json.encode(@archive.issues.map(it => it.spots)))
   }
 }

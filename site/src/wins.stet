@@ -1,19 +1,18 @@
 // Keeps the player's wins in the browser.
 import json
-import storage
 import widgets/toasts
 import ./challenge { Challenge }
 import ./edition { Edition, every_tale }
 import ./progress { Progress }
 import ./salvage { readable_wins }
+import ./shared_save { shared_save }
 
-// This isn't a slot, since one that has failed to save stops taking in other tabs' wins. Players'
-// wins are under this name, and the compiler won't notice if it changes.
-const storage_key = "progress"
-live _other_tabs = storage.watch(storage_key, on.outside_change: hear_other_tab())
+// Players' wins are under this name, and the compiler won't notice if it changes.
+live store = shared_save("progress", on.outside_change: if take_in() { save() })
 
-// What the browser held when it was last read or written, and the wins that it has yet to take.
-var saved = read_saved() else Progress {}
+// The wins that the browser holds are kept apart from those that it has yet to take. So unlike back
+// issues, the saved ones go from an open tab when the site's data is cleared.
+live saved = readable_wins(@store.text else "")
 var unsaved = Progress {}
 live known = @saved.with_wins_of(@unsaved)
 
@@ -31,38 +30,30 @@ pub fn first_unwon_tale() -> Edition? {
 }
 
 pub fn record_win(challenge: Challenge) {
-  // A tab that was frozen hasn't heard what the others won.
-  take_in_saved()
+  _ = take_in()
   @unsaved.add_win(challenge)
   save()
 }
 
-// A browser has no lock, so a tab that won may have saved its list over this one's.
-fn hear_other_tab() {
-  waiting = @unsaved.won.size
-  take_in_saved()
-  if @unsaved.won.size > waiting { save() }
+// Returns whether another tab has saved over any wins, which then count as unsaved. If there's no
+// text at all, the player has cleared the site's data, and they're let go.
+fn take_in() -> Bool {
+  (before, waiting) = (copy @saved, @unsaved.won.size)
+  if not @store.read_again() or @store.text is none { return false }
+  @unsaved = @unsaved.with_wins_of(before.lacking_in(@saved))
+  @unsaved.won.size > waiting
 }
 
-// Wins that are missing from the browser's list have to be saved again. If there's no list at all,
-// the player has cleared the site's data.
-fn take_in_saved() {
-  found = read_saved()
-  if found is some(list) { @unsaved = @unsaved.with_wins_of(@saved.lacking_in(list)) }
-  @saved = found else Progress {}
-}
-
-// The warning waits to be dismissed, and the next save takes it down, so that they never pile up.
+// The lists are compared and not their texts, so that a win that's in a damaged save counts as
+// saved. The warning waits to be dismissed, and the next save takes it down, so that they never
+// pile up.
 action save() {
   restart if running
 
-  if @known == @saved or Storage.set(:local, storage_key, json.encode(@known)) {
-    @saved = @known
+  if @known == @saved or @store.write(json.encode(@known)) {
     @unsaved = Progress {}
   } else {
     warning = "Your win couldn't be saved on this device."
     _ = await toasts.show_with_button(warning, "OK", kind: :error, duration: 0s)
   }
 }
-
-fn read_saved() -> Progress? { readable_wins(try Storage.get(:local, storage_key)) }
