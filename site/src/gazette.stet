@@ -1,7 +1,7 @@
 // A front page of the village's newspaper.
 import ./art/scene { Scene }
-import ./strip { Sentence }
 import ./story { Story }
+import ./strip { Sentence }
 
 // The headline's words are red where they differ from `compared`.
 pub view FrontPage(headline: Story, compared: Story, stamp: Str? = none) {
