@@ -1,10 +1,40 @@
-// The reward for a win: its comic, and the way on to another village.
+// What follows a win: its tick, the fanfare, its comic, and the way on to another village.
 import ./challenge { Challenge }
 import ./comic { Comic }
 import ./edition { Edition, tale_count }
+import ./gameplay { gameplay }
 import ./route { Route }
+import ./sound
 import ./visits { visit_random }
 import ./wins
+
+// Records each win, and says when its Finale is due. `is_browsing` means that the back issues are
+// open.
+pub helper celebration(
+  challenge: Challenge,
+  play: gameplay,
+  is_dragging: Bool,
+  is_browsing: Bool,
+  on.finale,
+) {
+  task celebrate {
+    run while play.has_won
+
+    // A drag that only brushes the last door hasn't won yet.
+    await until not is_dragging
+    wins.record_win(challenge)
+
+    // A win that was put back isn't news.
+    if play.is_restored { return }
+    sound.fanfare()
+    await sleep(600ms)
+
+    // A new drag could go on changing the route behind the comic, and a back issue would be
+    // printed along with it.
+    await until not is_dragging and not is_browsing
+    on.finale()
+  }
+}
 
 const all_told = "You've won all ten tales! There's a new village every day."
 

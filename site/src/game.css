@@ -10,13 +10,6 @@
   overflow-anchor: none;
 }
 
-/* This stands unseen where the window was at the last move, so the page always reaches that far. */
-.prop { position: absolute; width: 1px; height: 100dvh; visibility: hidden; }
-
-@media print {
-  .prop { display: none; }
-}
-
 h2 {
   margin: 0 0 6px;
   color: var(--faint-ink);

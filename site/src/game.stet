@@ -1,5 +1,4 @@
-// One puzzle, as it's being played.
-import browser
+// Lays out one puzzle's page, and connects its parts.
 import viewport
 import widgets/shortcuts
 import ./back_issues { BackIssues }
@@ -7,11 +6,12 @@ import ./cast { Cast }
 import ./challenge { Challenge }
 import ./chart { Chart }
 import ./filing { cabinet }
-import ./finale { Finale }
+import ./finale { Finale, celebration }
 import ./gameplay { gameplay }
-import ./gazette { FrontPage }
+import ./gazette { FrontPage, PrintedPage }
 import ./keys
 import ./map { Drag, VillageMap }
+import ./page_hold { Prop, page_hold }
 import ./prompts
 import ./puzzle { Puzzle, Retelling, journey, rumor }
 import ./route { Route }
@@ -27,14 +27,12 @@ const phone_width = 600
 pub view Game(challenge: Challenge, files: cabinet, children: view()) {
   live puzzle = challenge.puzzle
   live play = gameplay(challenge, on.change: after_change())
+  live hold = page_hold()
 
   var drag: Drag? = none
   var shows_finale = false
   var shows_issues = false
   var listener = shortcuts.Listener()
-
-  // How far down the page was scrolled when the line last changed.
-  var scrolled = 0.0
 
   live route = @play.route
   live chart = Chart(@puzzle.village(), viewport.width <= phone_width)
@@ -47,23 +45,13 @@ pub view Game(challenge: Challenge, files: cabinet, children: view()) {
     if @retellings.last() is some(retelling) { sound.mutter(retelling.teller) }
   }
 
-  task celebrate {
-    run while @play.has_won
-
-    // A drag that only brushes the last door hasn't won yet.
-    await until @drag is none
-    wins.record_win(challenge)
-
-    // A win that was put back isn't news.
-    if @play.is_restored { return }
-    sound.fanfare()
-    await sleep(600ms)
-
-    // A new drag could go on changing the route behind the comic, and a back issue would be
-    // printed along with it.
-    await until @drag is none and not @shows_issues
-    @shows_finale = true
-  }
+  live _celebration = celebration(
+    challenge,
+    @play,
+    is_dragging: @drag is not none,
+    is_browsing: @shows_issues,
+    on.finale: @shows_finale = true,
+  )
 
   // This files a line from an earlier visit, and one that a drag has just let go of.
   task file_resting_line {
@@ -78,12 +66,9 @@ pub view Game(challenge: Challenge, files: cabinet, children: view()) {
   }
 
   fn after_change() {
-    hold_page()
+    @hold.hold_here()
     file_story()
   }
-
-  // A shorter strip makes a shorter page, which the browser would have to scroll back.
-  fn hold_page() { @scrolled = window.scroll_y.ceil() }
 
   fn obey(order: keys.Order) { @play.obey(order, @chart) }
 
@@ -140,7 +125,7 @@ pub view Game(challenge: Challenge, files: cabinet, children: view()) {
         <h2>"How it got about"</h2>
         <StripSoFar puzzle={@puzzle} route={@route}/>
       </section>
-      <div class="prop" style.top="{@scrolled}px"></div>
+      <Prop hold={@hold}/>
       if @shows_finale {
         <Finale challenge={challenge} route={@route} on.close={@shows_finale = false}/>
       }
@@ -170,14 +155,11 @@ view LatestPanel(fact: Story, retellings: [Retelling]) {
 }
 
 view StripSoFar(puzzle: Puzzle, route: Route) {
-  outcome = puzzle.outcome(route)
-
   <Strip fact={puzzle.fact} retellings={journey(puzzle.fact, route)}>
-    if outcome == :on_its_way {
-      <p class="unfinished">"To be continued…"</p>
+    if route.has_arrived() {
+      <PrintedPage story={rumor(puzzle.fact, route)} wanted={puzzle.headline}/>
     } else {
-      stamp = if outcome == :scoop { "Scoop!" } else { "Misprint" }
-      <FrontPage headline={rumor(puzzle.fact, route)} compared={puzzle.headline} stamp={stamp}/>
+      <p class="unfinished">"To be continued…"</p>
     }
   </Strip>
 }

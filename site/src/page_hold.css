@@ -1,0 +1,5 @@
+.prop { position: absolute; width: 1px; height: 100dvh; visibility: hidden; }
+
+@media print {
+  .prop { display: none; }
+}
