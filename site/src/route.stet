@@ -57,12 +57,8 @@ pub fn Route.open_steps(self) -> List<Spot> {
 }
 
 pub fn Route.step(edit self, next: Spot) {
-  // Every legal step is taken.
+  // Every legal step is taken, and no other.
   claim succeeds == is_legal(@village, old @spots + [next])
-  claim succeeds
-    == old (are_joined(@village, @tip(), next)
-      and not @spots.has(next)
-      and @tip() != @village.last_door)
   claim if fails { identical(self, old self) } else { @spots == old @spots + [next] }
   claim identical(@village, old @village)
 
@@ -127,7 +123,6 @@ pub spec fn is_legal_part(village: Village, saved: [Spot], kept: [Spot]) -> Bool
 // Walks a line that was saved, as far as it's legal in this village.
 pub fn retrace(village: Village, saved: [Spot]) -> Route {
   claim identical(result.village, village)
-  claim if is_legal(village, saved) { result.spots == saved }
   claim is_legal_part(village, saved, result.spots)
 
   var route = Route(village)

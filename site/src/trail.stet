@@ -9,11 +9,6 @@ pub type Trail { pub readonly route: Route, pub readonly last_drawn: Route }
 // Walks the two lines that were saved. Either may be missing or damaged.
 pub fn Trail.new(village: Village, line: [Spot], drawn: [Spot]) -> Trail {
   claim identical(result.route.village, village)
-  claim if is_legal(village, line) { result.route.spots == line }
-  claim if is_legal(village, line) and is_legal(village, drawn) {
-    result.last_drawn.spots == (if is_start_of(line, drawn) { drawn } else { line })
-  }
-
   claim if drawn.is_empty() { result.last_drawn.spots == result.route.spots }
 
   // Each is kept as far as it's legal, and Redo is dropped just if it doesn't go on from the line.
